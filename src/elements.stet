@@ -1,0 +1,58 @@
+// Finds where a field begins and ends, without looking at what its data means.
+import ./identifiers { Identifier }
+import ./rejection { Rejection }
+
+// The ASCII group separator, which is what a scanner sends for a barcode's FNC1.
+pub const separator: u8 = 0x1d
+
+// One field's place in a scan. Its identifier is at `start..data_start`, and its data follows.
+pub data Element { identifier: Identifier, start: Size, data_start: Size, end: Size }
+  where start < data_start <= end
+
+pub fn Element.data_in(self, scan: [u8]) -> [u8] { scan[@data_start..@end] }
+
+// Reads the element that begins at `start`.
+pub fn read(scan: [u8], start: Size) -> Element {
+  require start <= scan.size
+
+  (identifier, data_start) = read_identifier(scan, start)
+  available = scan[data_start..].find_or_end(separator)
+  (size, shortest, longest) = match identifier.kind.length {
+    :fixed(exact) => (min(available, exact), exact, exact)
+    :separated(low, high) => (available, low, high)
+  }
+
+  if size < shortest {
+    fail Rejection { at: start, problem: :too_short(identifier, size, shortest) }
+  }
+
+  if size > longest {
+    fail Rejection { at: start, problem: :too_long(identifier, size, longest) }
+  }
+
+  Element { identifier, start, data_start, end: data_start + size }
+}
+
+// Returns where the next element begins. GS1 asks readers to tolerate one separator after any
+// element, even one that doesn't need it.
+pub fn skip_separator(scan: [u8], at: Size) -> Size {
+  if scan.get(at) == separator { at + 1 } else { at }
+}
+
+// Returns the identifier at `start`, and the index after it.
+fn read_identifier(scan: [u8], start: Size) -> (Identifier, Size) {
+  if scan.get(start) is not some('0'..='9') {
+    fail Rejection { at: start, problem: :no_identifier }
+  }
+
+  size = identifiers.digit_count(read_code(scan, start, 2))
+  code = read_code(scan, start, size)
+  identifier = identifiers.find(code)
+    else fail Rejection { at: start, problem: :unknown_identifier(code.zero_pad(size)) }
+  (identifier, start + size)
+}
+
+fn read_code(scan: [u8], start: Size, size: Int) -> Int {
+  scan.slice(start, start + size)?.parse_digits(10)
+    else fail Rejection { at: start, problem: :cut_identifier }
+}

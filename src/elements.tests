@@ -1,0 +1,43 @@
+// Returns the first field of the scan, or why it's rejected.
+fn first(scan: Str) -> Text {
+  element = read(scan, 0) catch rejection { return rejection.message() }
+  "{element.identifier.text()}{element.data_in(scan).utf8_lossy()}"
+}
+
+test "a fixed field ends after its size, whatever follows" {
+  expect first("3102001250") == "(3102)001250"
+  expect first("310200125010AB") == "(3102)001250"
+  expect first("3102001250\u{1d}10AB") == "(3102)001250"
+}
+
+test "a lot runs to a separator or the end, even if it looks like more fields" {
+  expect first("10A3102001250") == "(10)A3102001250"
+  expect first("1017270131") == "(10)17270131"
+  expect first("10A\u{1d}3102001250") == "(10)A"
+}
+
+test "a lot holds 1 to 20 characters" {
+  expect first("10") == "position 1: (10) lot is too short: it has 0 characters, and needs 1"
+  expect first("10\u{1d}21A") == first("10")
+  expect first("10" + "A".repeat(20)) == "(10)" + "A".repeat(20)
+  expect first("10" + "A".repeat(21))
+    == "position 1: (10) lot is too long: it has 21 characters, and holds at most 20 "
+      + "(is a group separator missing?)"
+}
+
+test "a fixed field is short if a separator or the end comes first" {
+  expect first(each("310200125", "310200125\u{1d}10AB"))
+    == "position 1: (3102) net weight is too short: it has 5 characters, and needs 6"
+}
+
+test "an unknown identifier is named in full" {
+  expect first("0512") == "position 1: unknown identifier (05)"
+  expect first("2351") == "position 1: unknown identifier (235)"
+  expect first("3112001250") == "position 1: unknown identifier (3112)"
+  expect first("3106001250") == "position 1: unknown identifier (3106)"
+}
+
+test "a field has to begin with a whole identifier" {
+  expect first(each("", "A1", "\u{1d}", "+1")) == "position 1: expected the digits of an identifier"
+  expect first(each("1", "1A", "310", "310\u{1d}2")) == "position 1: the identifier is incomplete"
+}

@@ -1,0 +1,53 @@
+// The GS1 application identifiers that this program knows, and what each says about its field.
+
+// How a field's data ends. Only the identifiers in GS1's table of predefined lengths are `fixed`.
+// Every other field runs to a separator or the end of the scan, even if it has just one valid size.
+pub type Length = fixed(size: Int) | separated(shortest: Int, longest: Int)
+
+// Each kind of field has the identifiers from `first` to `last`.
+pub table Kind    | first: Int | last: Int | length: Length    | title: Str {
+  sscc            | 0          | 0         | :fixed(18)        | "shipping container"
+  product         | 1          | 1         | :fixed(14)        | "product"
+  contents        | 2          | 2         | :fixed(14)        | "contained product"
+  lot             | 10         | 10        | :separated(1, 20) | "lot"
+  production_date | 11         | 11        | :fixed(6)         | "production date"
+  packing_date    | 13         | 13        | :fixed(6)         | "packing date"
+  best_before     | 15         | 15        | :fixed(6)         | "best before"
+  sell_by         | 16         | 16        | :fixed(6)         | "sell by"
+  use_by          | 17         | 17        | :fixed(6)         | "use by"
+  variant         | 20         | 20        | :fixed(2)         | "product variant"
+  serial          | 21         | 21        | :separated(1, 20) | "serial number"
+  piece_count     | 30         | 30        | :separated(1, 8)  | "piece count"
+  contents_count  | 37         | 37        | :separated(1, 8)  | "contained count"
+  net_kilograms   | 3100       | 3105      | :fixed(6)         | "net weight"
+  net_pounds      | 3200       | 3205      | :fixed(6)         | "net weight"
+  gross_kilograms | 3300       | 3305      | :fixed(6)         | "gross weight"
+  gross_pounds    | 3400       | 3405      | :fixed(6)         | "gross weight"
+}
+
+pub data Identifier { code: Int, kind: Kind } where kind.first <= code <= kind.last
+
+pub fn find(code: Int) -> Identifier? {
+  kind = try Kind.all.first_where(kind => kind.first <= code <= kind.last)
+  Identifier { code, kind }
+}
+
+// Returns the identifier as a label prints it, such as "(01)".
+pub fn Identifier.text(self) -> Text { "({@code.zero_pad(2)})" }
+
+// In GS1, an identifier's first two digits say how many digits it has.
+pub table digit_count(first_two: Int) -> Int {
+  23..=25 or 40..=42 or 71                   => 3
+  31..=36 or 39 or 43 or 70 or 72 or 80..=82 => 4
+  else                                       => 2
+}
+
+test "every identifier belongs to one kind, and has the size that its first digits announce" {
+  for kind in Kind.all {
+    for code in kind.first..=kind.last {
+      expect find(code) == Identifier { code, kind }
+      digits = code.zero_pad(2)
+      expect digits[..2].to_int().map(first_two => digit_count(first_two)) == digits.size
+    }
+  }
+}

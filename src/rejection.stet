@@ -1,0 +1,32 @@
+// Why a scan is rejected, and how that's put to the clerk.
+import ./identifiers { Identifier }
+
+// `at` is the index of the byte at fault, or of the field's identifier if a whole field is.
+pub data Rejection { at: Int, problem: Problem }
+
+pub type Problem =
+  | no_identifier
+  | cut_identifier
+  | unknown_identifier(digits: Text)
+  | too_short(Identifier, size: Int, shortest: Int)
+  | too_long(Identifier, size: Int, longest: Int)
+
+// Positions count from 1.
+pub fn Rejection.message(self) -> Text { "position {@at + 1}: {@problem.message()}" }
+
+fn Problem.message(self) -> Text {
+  match self {
+    :no_identifier => "expected the digits of an identifier"
+    :cut_identifier => "the identifier is incomplete"
+    :unknown_identifier(digits) => "unknown identifier ({digits})"
+    :too_short(identifier, size, shortest) =>
+      "{name(identifier)} is too short: it has {characters(size)}, and needs {shortest}"
+    :too_long(identifier, size, longest) =>
+      "{name(identifier)} is too long: it has {characters(size)}, and holds at most {longest} "
+        + "(is a group separator missing?)"
+  }
+}
+
+fn name(identifier: Identifier) -> Text { "{identifier.text()} {identifier.kind.title}" }
+
+fn characters(count: Int) -> Text { count.with_noun("character", "characters") }
