@@ -10,6 +10,9 @@ pub type Problem =
   | unknown_identifier(digits: Text)
   | too_short(Identifier, size: Int, shortest: Int)
   | too_long(Identifier, size: Int, longest: Int)
+  | not_a_digit(Identifier, found: u8)
+  | bad_character(Identifier, found: u8)
+  | bad_check_digit(Identifier, found: Int, expected: Int)
 
 // Positions count from 1.
 pub fn Rejection.message(self) -> Text { "position {@at + 1}: {@problem.message()}" }
@@ -24,9 +27,22 @@ fn Problem.message(self) -> Text {
     :too_long(identifier, size, longest) =>
       "{name(identifier)} is too long: it has {characters(size)}, and holds at most {longest} "
         + "(is a group separator missing?)"
+    :not_a_digit(identifier, found) => "{name(identifier)} needs a digit, not {describe(found)}"
+    :bad_character(identifier, found) => "{name(identifier)} can't contain {describe(found)}"
+    :bad_check_digit(identifier, found, expected) =>
+      "{name(identifier)} has check digit {found}, but its other digits give {expected}"
   }
 }
 
 fn name(identifier: Identifier) -> Text { "{identifier.text()} {identifier.kind.title}" }
 
 fn characters(count: Int) -> Text { count.with_noun("character", "characters") }
+
+// A byte that a terminal might act on, or might not show, is never printed as it is.
+fn describe(byte: u8) -> Text {
+  match byte {
+    ' ' => "a space"
+    '!'..='~' => "'{Char(byte)}'"
+    else => "byte 0x{Int(byte).hex(2)}"
+  }
+}

@@ -1,0 +1,51 @@
+// Returns the value of the scan's first field, or why it's rejected.
+fn first(scan: [u8]) -> Text {
+  read(scan, elements.read(scan, 0)).text() catch rejection { rejection.message() }
+}
+
+test "a key keeps its leading zeros and its check digit" {
+  expect first("0109506000134352") == "09506000134352"
+  expect first("0209506000134352") == "09506000134352"
+  expect first("00376104250021234569") == "376104250021234569"
+}
+
+test "a wrong check digit is rejected at its position" {
+  expect first("0109506000134353")
+    == "position 16: (01) product has check digit 3, but its other digits give 2"
+  expect first("0209506000134350")
+    == "position 16: (02) contained product has check digit 0, but its other digits give 2"
+  expect first("00376104250021234561")
+    == "position 20: (00) shipping container has check digit 1, but its other digits give 9"
+}
+
+test "a numeric field holds only digits" {
+  expect first("01095O6000134352") == "position 6: (01) product needs a digit, not 'O'"
+  expect first("30+1") == "position 3: (30) piece count needs a digit, not '+'"
+  expect first("201 ") == "position 4: (20) product variant needs a digit, not a space"
+}
+
+test "a count loses its leading zeros, and a lot or a variant doesn't" {
+  expect first("300012") == "12"
+  expect first("3799999999") == "99999999"
+  expect first("100012") == "0012"
+  expect first("2001") == "01"
+}
+
+test "a lot may hold each of GS1's 82 characters, and no other" {
+  allowed = "!\"%&'()*+,-./0123456789:;<=>?ABCDEFGHIJKLMNOPQRSTUVWXYZ_abcdefghijklmnopqrstuvwxyz"
+  expect allowed.size == 82
+  for code in 0..=255 {
+    byte = u8(code)
+    if byte == 0x1d { continue }
+    shown = first(['1', '0', 'A', byte])
+    if allowed.bytes.has(byte) {
+      expect shown == "A{Char(byte)}"
+    } else {
+      expect shown.starts_with("position 4: (10) lot can't contain ")
+    }
+  }
+}
+
+test "a control character isn't repeated in the message" {
+  expect first("10A\u{1b}c") == "position 4: (10) lot can't contain byte 0x1b"
+}
