@@ -1,0 +1,16 @@
+// Decodes one whole scan.
+import ./elements { Element }
+import ./values { Value }
+
+pub data Field { element: Element, value: Value }
+
+// Returns the scan's fields in order, or fails with a Rejection for the first fault.
+pub fn decode(scan: [u8]) -> List<Field> {
+  var fields = List<Field>(), at: Size = 0
+  loop {
+    element = elements.read(scan, at)
+    fields.push(Field { element, value: values.read(scan, element) })
+    at = elements.skip_separator(scan, element.end)
+    if at == scan.size { return fields }
+  }
+}

@@ -1,0 +1,30 @@
+// Returns the fields on one line, or why the scan is rejected. A | stands for a group separator.
+fn decoded(scan: Str) -> Text {
+  fields = decode(scan.replace("|", "\u{1d}")) catch rejection { return rejection.message() }
+  fields.map(field => "{field.element.identifier.text()}{field.value.text()}").join(" ")
+}
+
+test "fields may come in any order" {
+  expect decoded("010950600013435210A7|2142") == "(01)09506000134352 (10)A7 (21)42"
+  expect decoded("2142|10A7|0109506000134352") == "(21)42 (10)A7 (01)09506000134352"
+}
+
+test "a lot that looks like a product number is still a lot" {
+  expect decoded("100109506000134352") == "(10)0109506000134352"
+}
+
+test "one spare separator is tolerated after a field, and a second isn't" {
+  expect decoded("2001|10A7|") == "(20)01 (10)A7"
+  expect decoded("10A7||2142") == "position 6: expected the digits of an identifier"
+  expect decoded("10A7||") == "position 6: expected the digits of an identifier"
+}
+
+test "a position counts from the start of the scan, separators included" {
+  expect decoded("10A7|0512") == "position 6: unknown identifier (05)"
+  expect decoded("10A7|0109506000134353").starts_with("position 21: (01) product has check digit")
+  expect decoded("01095060001343523") == "position 17: the identifier is incomplete"
+}
+
+test "a product number that lost a digit is blamed, and not the field after it" {
+  expect decoded("01095060013435210A7").starts_with("position 16: (01) product has check digit")
+}
