@@ -1,31 +1,32 @@
 // The GS1 application identifiers that this program knows, and what each says about its field.
+import ./weight { Unit }
 
 // How a field's data ends. Only the identifiers in GS1's table of predefined lengths are `fixed`.
 // Every other field runs to a separator or the end of the scan, even if it has just one valid size.
 pub type Length = fixed(size: Int) | separated(shortest: Int, longest: Int)
 
 // What a field's data is. A key, such as a product number, is digits that end with a check digit.
-pub type Content = text | digits | count | key
+pub type Content = text | digits | count | key | weight(Unit)
 
 // Each kind of field has the identifiers from `first` to `last`.
-pub table Kind    | first: Int | last: Int | length: Length    | content: Content | title: Str {
-  sscc            | 0          | 0         | :fixed(18)        | :key             | "shipping container"
-  product         | 1          | 1         | :fixed(14)        | :key             | "product"
-  contents        | 2          | 2         | :fixed(14)        | :key             | "contained product"
-  lot             | 10         | 10        | :separated(1, 20) | :text            | "lot"
-  production_date | 11         | 11        | :fixed(6)         | :digits          | "production date"
-  packing_date    | 13         | 13        | :fixed(6)         | :digits          | "packing date"
-  best_before     | 15         | 15        | :fixed(6)         | :digits          | "best before"
-  sell_by         | 16         | 16        | :fixed(6)         | :digits          | "sell by"
-  use_by          | 17         | 17        | :fixed(6)         | :digits          | "use by"
-  variant         | 20         | 20        | :fixed(2)         | :digits          | "product variant"
-  serial          | 21         | 21        | :separated(1, 20) | :text            | "serial number"
-  piece_count     | 30         | 30        | :separated(1, 8)  | :count           | "piece count"
-  contents_count  | 37         | 37        | :separated(1, 8)  | :count           | "contained count"
-  net_kilograms   | 3100       | 3105      | :fixed(6)         | :digits          | "net weight"
-  net_pounds      | 3200       | 3205      | :fixed(6)         | :digits          | "net weight"
-  gross_kilograms | 3300       | 3305      | :fixed(6)         | :digits          | "gross weight"
-  gross_pounds    | 3400       | 3405      | :fixed(6)         | :digits          | "gross weight"
+pub table Kind    | first: Int | last: Int | length: Length    | content: Content   | title: Str {
+  sscc            | 0          | 0         | :fixed(18)        | :key               | "shipping container"
+  product         | 1          | 1         | :fixed(14)        | :key               | "product"
+  contents        | 2          | 2         | :fixed(14)        | :key               | "contained product"
+  lot             | 10         | 10        | :separated(1, 20) | :text              | "lot"
+  production_date | 11         | 11        | :fixed(6)         | :digits            | "production date"
+  packing_date    | 13         | 13        | :fixed(6)         | :digits            | "packing date"
+  best_before     | 15         | 15        | :fixed(6)         | :digits            | "best before"
+  sell_by         | 16         | 16        | :fixed(6)         | :digits            | "sell by"
+  use_by          | 17         | 17        | :fixed(6)         | :digits            | "use by"
+  variant         | 20         | 20        | :fixed(2)         | :digits            | "product variant"
+  serial          | 21         | 21        | :separated(1, 20) | :text              | "serial number"
+  piece_count     | 30         | 30        | :separated(1, 8)  | :count             | "piece count"
+  contents_count  | 37         | 37        | :separated(1, 8)  | :count             | "contained count"
+  net_kilograms   | 3100       | 3105      | :fixed(6)         | :weight(:kilogram) | "net weight"
+  net_pounds      | 3200       | 3205      | :fixed(6)         | :weight(:pound)    | "net weight"
+  gross_kilograms | 3300       | 3305      | :fixed(6)         | :weight(:kilogram) | "gross weight"
+  gross_pounds    | 3400       | 3405      | :fixed(6)         | :weight(:pound)    | "gross weight"
 }
 
 pub data Identifier { code: Int, kind: Kind } where kind.first <= code <= kind.last

@@ -3,13 +3,15 @@ import ./check_digit
 import ./elements { Element }
 import ./identifiers { Identifier }
 import ./rejection { Rejection }
+import ./weight { Weight }
 
-pub type Value = verbatim(Text) | count(Int)
+pub type Value = verbatim(Text) | count(Int) | weight(Weight)
 
 pub fn Value.text(self) -> Text {
   match self {
     :verbatim(text) => text
     :count(count) => "{count}"
+    :weight(weight) => weight.text()
   }
 }
 
@@ -31,6 +33,9 @@ pub fn read(scan: [u8], element: Element) -> Value {
     :digits => :verbatim(field.digits())
     :count => :count(field.number())
     :key => :verbatim(field.key())
+    :weight(unit) => {
+      :weight(Weight { digits: field.number(), places: element.identifier.code % 10, unit })
+    }
   }
 }
 

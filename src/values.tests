@@ -49,3 +49,30 @@ test "a lot may hold each of GS1's 82 characters, and no other" {
 test "a control character isn't repeated in the message" {
   expect first("10A\u{1b}c") == "position 4: (10) lot can't contain byte 0x1b"
 }
+
+test "the identifier's last digit places the decimal point" {
+  expect first("3100123456") == "123456 kg"
+  expect first("3101123456") == "12345.6 kg"
+  expect first("3102123456") == "1234.56 kg"
+  expect first("3103123456") == "123.456 kg"
+  expect first("3104123456") == "12.3456 kg"
+  expect first("3105123456") == "1.23456 kg"
+}
+
+test "a weight keeps every decimal place, zeros included" {
+  expect first("3102001250") == "12.50 kg"
+  expect first("3103000005") == "0.005 kg"
+  expect first("3100000100") == "100 kg"
+  expect first("3102000000") == "0.00 kg"
+  expect first("3205999999") == "9.99999 lb"
+}
+
+test "the identifier gives the unit" {
+  expect first(each("3101000456", "3301000456")) == "45.6 kg"
+  expect first(each("3201000456", "3401000456")) == "45.6 lb"
+}
+
+test "a weight can't bring a point or a sign of its own" {
+  expect first("3102012.50") == "position 8: (3102) net weight needs a digit, not '.'"
+  expect first("3202-01250") == "position 5: (3202) net weight needs a digit, not '-'"
+}
