@@ -20,14 +20,15 @@ pub fn read(scan: [u8], start: Size) -> Element {
   (size, shortest, longest) = match identifier.kind.length {
     :fixed(exact) => (min(available, exact), exact, exact)
     :separated(low, high) => (available, low, high)
-  }
-
-  if size < shortest {
-    fail Rejection { at: start, problem: :too_short(identifier, size, shortest) }
+    :groups(group, most) => (available, max(available, 1).round_up(group), group * most)
   }
 
   if size > longest {
     fail Rejection { at: start, problem: :too_long(identifier, size, longest) }
+  }
+
+  if size < shortest {
+    fail Rejection { at: start, problem: :too_short(identifier, size, shortest) }
   }
 
   Element { identifier, start, data_start, end: data_start + size }

@@ -41,3 +41,16 @@ test "a field has to begin with a whole identifier" {
   expect first(each("", "A1", "\u{1d}", "+1")) == "position 1: expected the digits of an identifier"
   expect first(each("1", "1A", "310", "310\u{1d}2")) == "position 1: the identifier is incomplete"
 }
+
+test "a field of one size still needs its separator, unless GS1 predefines its length" {
+  expect first("7006270104\u{1d}10A") == "(7006)270104"
+  expect first("700627010410A").starts_with("position 1: (7006) first freeze date is too long")
+}
+
+test "a slaughter date has one whole date or two" {
+  too_short = "position 1: (7007) slaughter date is too short: it has"
+  expect first("7007") == "{too_short} 0 characters, and needs 6"
+  expect first("700727010") == "{too_short} 5 characters, and needs 6"
+  expect first("70072701022701") == "{too_short} 10 characters, and needs 12"
+  expect first("70072701022701032").starts_with("position 1: (7007) slaughter date is too long")
+}

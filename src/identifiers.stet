@@ -3,10 +3,20 @@ import ./weight { Unit }
 
 // How a field's data ends. Only the identifiers in GS1's table of predefined lengths are `fixed`.
 // Every other field runs to a separator or the end of the scan, even if it has just one valid size.
-pub type Length = fixed(size: Int) | separated(shortest: Int, longest: Int)
+pub type Length =
+  | fixed(size: Int)
+  | separated(shortest: Int, longest: Int)
+  | groups(size: Int, most: Int)  // separated too, and holds one or more whole groups
 
-// What a field's data is. A key, such as a product number, is digits that end with a check digit.
-pub type Content = text | digits | count | key | weight(Unit)
+// What a field's data is.
+pub type Content =
+  | text
+  | digits
+  | count
+  | key  // digits that end with a check digit, such as a product number
+  | weight(Unit)
+  | date  // its day may be 00
+  | days  // a date that has its day, or the first and last of a range
 
 // Each kind of field has the identifiers from `first` to `last`.
 pub table Kind    | first: Int | last: Int | length: Length    | content: Content   | title: Str {
@@ -14,11 +24,12 @@ pub table Kind    | first: Int | last: Int | length: Length    | content: Conten
   product         | 1          | 1         | :fixed(14)        | :key               | "product"
   contents        | 2          | 2         | :fixed(14)        | :key               | "contained product"
   lot             | 10         | 10        | :separated(1, 20) | :text              | "lot"
-  production_date | 11         | 11        | :fixed(6)         | :digits            | "production date"
-  packing_date    | 13         | 13        | :fixed(6)         | :digits            | "packing date"
-  best_before     | 15         | 15        | :fixed(6)         | :digits            | "best before"
-  sell_by         | 16         | 16        | :fixed(6)         | :digits            | "sell by"
-  use_by          | 17         | 17        | :fixed(6)         | :digits            | "use by"
+  production_date | 11         | 11        | :fixed(6)         | :date              | "production date"
+  due_date        | 12         | 12        | :fixed(6)         | :date              | "payment due date"
+  packing_date    | 13         | 13        | :fixed(6)         | :date              | "packing date"
+  best_before     | 15         | 15        | :fixed(6)         | :date              | "best before"
+  sell_by         | 16         | 16        | :fixed(6)         | :date              | "sell by"
+  use_by          | 17         | 17        | :fixed(6)         | :date              | "use by"
   variant         | 20         | 20        | :fixed(2)         | :digits            | "product variant"
   serial          | 21         | 21        | :separated(1, 20) | :text              | "serial number"
   piece_count     | 30         | 30        | :separated(1, 8)  | :count             | "piece count"
@@ -27,6 +38,8 @@ pub table Kind    | first: Int | last: Int | length: Length    | content: Conten
   net_pounds      | 3200       | 3205      | :fixed(6)         | :weight(:pound)    | "net weight"
   gross_kilograms | 3300       | 3305      | :fixed(6)         | :weight(:kilogram) | "gross weight"
   gross_pounds    | 3400       | 3405      | :fixed(6)         | :weight(:pound)    | "gross weight"
+  freeze_date     | 7006       | 7006      | :separated(6, 6)  | :days              | "first freeze date"
+  slaughter_date  | 7007       | 7007      | :groups(6, 2)     | :days              | "slaughter date"
 }
 
 pub data Identifier { code: Int, kind: Kind } where kind.first <= code <= kind.last

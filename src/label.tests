@@ -1,6 +1,6 @@
 // Returns the fields on one line, or why the scan is rejected. A | stands for a group separator.
 fn decoded(scan: Str) -> Text {
-  fields = decode(scan.replace("|", "\u{1d}")) catch rejection { return rejection.message() }
+  fields = decode(scan.replace("|", "\u{1d}"), 2027) catch rejection { return rejection.message() }
   fields.map(field => "{field.element.identifier.text()}{field.value.text()}").join(" ")
 }
 

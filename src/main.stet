@@ -3,6 +3,7 @@
 // Decodes each scan on the command line, or else each line of standard input.
 import cli
 import io
+import time
 import ./label
 import ./report
 
@@ -21,7 +22,7 @@ fn Session.receive(edit self, scan: [u8]) {
   @scan_number += 1
   if scan.is_empty() { return }
 
-  fields = label.decode(scan) catch rejection {
+  fields = label.decode(scan, time.date(Clock.now()).year) catch rejection {
     io.print_error("scan {@scan_number} rejected at {rejection.message()}")
     @has_rejected = true
     return

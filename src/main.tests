@@ -1,4 +1,5 @@
 // These tests run the real main on a simulated machine.
+import tasks
 import server/scenarios { CommandResult, becomes_true, run_command, start_command }
 
 fn with_tool(scene: fn()) { scenarios.run(main, autostart: false, scene) }
@@ -41,5 +42,13 @@ test "a wrong option exits with 2" with scenarios {
   with_tool(() => {
     expect run_command("--pounds").exit_code == 2
     expect run_command("--help").stdout.contains("usage: meatlabel")
+  })
+}
+
+test "the clock decides the century" with scenarios {
+  with_tool(() => {
+    expect run_command("17780101").stdout.contains("1978-01-01")  // Tests begin in 2027.
+    _ = tasks.sleep(24h * 366)
+    expect run_command("17780101").stdout.contains("2078-01-01")
   })
 }

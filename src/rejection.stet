@@ -13,6 +13,8 @@ pub type Problem =
   | not_a_digit(Identifier, found: u8)
   | bad_character(Identifier, found: u8)
   | bad_check_digit(Identifier, found: Int, expected: Int)
+  | bad_date(Identifier, digits: Text)
+  | backward_range(Identifier)
 
 // Positions count from 1.
 pub fn Rejection.message(self) -> Text { "position {@at + 1}: {@problem.message()}" }
@@ -31,6 +33,8 @@ fn Problem.message(self) -> Text {
     :bad_character(identifier, found) => "{name(identifier)} can't contain {describe(found)}"
     :bad_check_digit(identifier, found, expected) =>
       "{name(identifier)} has check digit {found}, but its other digits give {expected}"
+    :bad_date(identifier, digits) => "{name(identifier)} {digits} isn't a date (YYMMDD)"
+    :backward_range(identifier) => "{name(identifier)} has a range that ends before it begins"
   }
 }
 

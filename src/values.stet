@@ -1,17 +1,28 @@
 // Checks one field's data, and works out what it means.
+import time { Date, Year, YearMonth }
 import ./check_digit
+import ./dates
 import ./elements { Element }
 import ./identifiers { Identifier }
 import ./rejection { Rejection }
 import ./weight { Weight }
 
-pub type Value = verbatim(Text) | count(Int) | weight(Weight)
+pub type Value =
+  | verbatim(Text)
+  | count(Int)
+  | weight(Weight)
+  | day(Date)
+  | month(YearMonth)
+  | range(first: Date, last: Date)
 
 pub fn Value.text(self) -> Text {
   match self {
     :verbatim(text) => text
     :count(count) => "{count}"
     :weight(weight) => weight.text()
+    :day(date) => "{date}"
+    :month(month) => "{month}"
+    :range(first, last) => "{first} to {last}"
   }
 }
 
@@ -19,7 +30,8 @@ pub fn Value.text(self) -> Text {
 const text_characters =
   ascii_set_where(c => c is '!' | '"' | '%'..='?' | 'A'..='Z' | '_' | 'a'..='z')
 
-pub fn read(scan: [u8], element: Element) -> Value {
+// `this_year` decides the century of a date.
+pub fn read(scan: [u8], element: Element, this_year: Year) -> Value {
   require element.end <= scan.size
 
   field = Data {
@@ -36,11 +48,17 @@ pub fn read(scan: [u8], element: Element) -> Value {
     :weight(unit) => {
       :weight(Weight { digits: field.number(), places: element.identifier.code % 10, unit })
     }
+    :date => field.day_or_month(this_year)
+    :days => field.day_or_range(this_year)
   }
 }
 
 // Some of a field's data, which begins at index `at` of the scan.
 type Data { identifier: Identifier, bytes: [u8], at: Size }
+
+fn Data.part(self, from: Size, to: Size) -> Data {
+  Data { identifier: @identifier, bytes: @bytes[from..to], at: @at + from }
+}
 
 fn Data.text(self) -> Str {
   if @bytes.find_where(byte => not text_characters.has(byte)) is some(index) {
@@ -72,4 +90,26 @@ fn Data.key(self) -> Str {
   }
 
   digits
+}
+
+fn Data.day(self, this_year: Year) -> Date {
+  dates.Written.from_number(@number()).date(this_year)
+    else fail Rejection { at: @at, problem: :bad_date(@identifier, @digits()) }
+}
+
+fn Data.day_or_month(self, this_year: Year) -> Value {
+  written = dates.Written.from_number(@number())
+  if written.whole_month(this_year) is some(month) { :month(month) } else { :day(@day(this_year)) }
+}
+
+fn Data.day_or_range(self, this_year: Year) -> Value {
+  first = @part(0, 6).day(this_year)
+  if @bytes.size == 6 { return :day(first) }
+
+  last = @part(6, 12).day(this_year)
+  if last < first {
+    fail Rejection { at: @at + 6, problem: :backward_range(@identifier) }
+  }
+
+  :range(first, last)
 }

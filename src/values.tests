@@ -1,6 +1,6 @@
 // Returns the value of the scan's first field, or why it's rejected.
 fn first(scan: [u8]) -> Text {
-  read(scan, elements.read(scan, 0)).text() catch rejection { rejection.message() }
+  read(scan, elements.read(scan, 0), 2027).text() catch rejection { rejection.message() }
 }
 
 test "a key keeps its leading zeros and its check digit" {
@@ -75,4 +75,31 @@ test "the identifier gives the unit" {
 test "a weight can't bring a point or a sign of its own" {
   expect first("3102012.50") == "position 8: (3102) net weight needs a digit, not '.'"
   expect first("3202-01250") == "position 5: (3202) net weight needs a digit, not '-'"
+}
+
+test "a date is year, month and day" {
+  expect first(each("11", "12", "13", "15", "16", "17", "7006", "7007") + "270104") == "2027-01-04"
+  expect first("11991231") == "1999-12-31"
+  expect first("17280229") == "2028-02-29"
+}
+
+test "a date that isn't on the calendar is rejected" {
+  digits = each("270229", "270431", "270132", "271301", "270001", "271300", "000000")
+  expect first("17{digits}") == "position 3: (17) use by {digits} isn't a date (YYMMDD)"
+}
+
+test "day 00 gives just the month, where GS1 allows it" {
+  expect first("15270200") == "2027-02"
+  expect first("7006270200") == "position 5: (7006) first freeze date 270200 isn't a date (YYMMDD)"
+  expect first("7007270200") == "position 5: (7007) slaughter date 270200 isn't a date (YYMMDD)"
+}
+
+test "a slaughter date may be a range" {
+  expect first("7007261230270102") == "2026-12-30 to 2027-01-02"
+  expect first("7007991231000101") == "1999-12-31 to 2000-01-01"
+  expect first("7007270102270102") == "2027-01-02 to 2027-01-02"
+  expect first("7007270102270101")
+    == "position 11: (7007) slaughter date has a range that ends before it begins"
+  expect first("7007270102270132")
+    == "position 11: (7007) slaughter date 270132 isn't a date (YYMMDD)"
 }
