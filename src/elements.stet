@@ -11,6 +11,21 @@ pub data Element { identifier: Identifier, start: Size, data_start: Size, end: S
 
 pub fn Element.data_in(self, scan: [u8]) -> [u8] { scan[@data_start..@end] }
 
+// What a scanner may send first to name the barcode: GS1-128, GS1 DataBar, GS1 DataMatrix, GS1 QR
+// Code and GS1 DotCode.
+const symbology_prefixes: List<Text> = ["]C1", "]e0", "]d2", "]Q3", "]J1"]
+
+// Returns where the first element begins. Some scanners send the barcode's opening FNC1 as a
+// separator.
+pub fn first_start(scan: [u8]) -> Size {
+  if scan.starts_with("(") { fail Rejection { at: 0, problem: :bracketed } }
+  if not scan.starts_with("]") { return skip_separator(scan, 0) }
+
+  prefix = symbology_prefixes.first_where(known => scan.starts_with(known))
+    else fail Rejection { at: 0, problem: :not_gs1_barcode }
+  skip_separator(scan, prefix.size)
+}
+
 // Reads the element that begins at `start`.
 pub fn read(scan: [u8], start: Size) -> Element {
   require start <= scan.size

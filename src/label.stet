@@ -7,7 +7,7 @@ pub data Field { element: Element, value: Value }
 
 // Returns the scan's fields in order, or fails with a Rejection for the first fault.
 pub fn decode(scan: [u8], this_year: Year) -> List<Field> {
-  var fields = List<Field>(), at: Size = 0
+  var fields = List<Field>(), at = elements.first_start(scan)
   loop {
     element = elements.read(scan, at)
     fields.push(Field { element, value: values.read(scan, element, this_year) })

@@ -28,3 +28,21 @@ test "a position counts from the start of the scan, separators included" {
 test "a product number that lost a digit is blamed, and not the field after it" {
   expect decoded("01095060013435210A7").starts_with("position 16: (01) product has check digit")
 }
+
+test "a scanner may begin with a GS1 barcode's prefix, or a separator" {
+  prefix = each("]C1", "]e0", "]d2", "]Q3", "]J1", "|", "]C1|")
+  expect decoded("{prefix}10A7") == "(10)A7"
+  expect decoded("{prefix}0512") == "position {prefix.size + 1}: unknown identifier (05)"
+  expect decoded(prefix) == "position {prefix.size + 1}: expected the digits of an identifier"
+}
+
+test "another kind of barcode isn't read as if it were GS1's" {
+  expect decoded(each("]C03102001250", "]E03102001250123", "]d110A7", "]C", "]"))
+    == "position 1: the scanner's prefix isn't that of a barcode with GS1 element strings"
+}
+
+test "brackets never mark a field, since a lot may contain them" {
+  expect decoded("10A(3102)001250") == "(10)A(3102)001250"
+  expect decoded("(10)A(3102)001250")
+    == "position 1: expected the barcode's own text, with no brackets around its identifiers"
+}

@@ -5,6 +5,8 @@ import ./identifiers { Identifier }
 pub data Rejection { at: Int, problem: Problem }
 
 pub type Problem =
+  | not_gs1_barcode
+  | bracketed
   | no_identifier
   | cut_identifier
   | unknown_identifier(digits: Text)
@@ -21,6 +23,8 @@ pub fn Rejection.message(self) -> Text { "position {@at + 1}: {@problem.message(
 
 fn Problem.message(self) -> Text {
   match self {
+    :not_gs1_barcode => "the scanner's prefix isn't that of a barcode with GS1 element strings"
+    :bracketed => "expected the barcode's own text, with no brackets around its identifiers"
     :no_identifier => "expected the digits of an identifier"
     :cut_identifier => "the identifier is incomplete"
     :unknown_identifier(digits) => "unknown identifier ({digits})"
