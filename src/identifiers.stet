@@ -52,6 +52,12 @@ pub fn find(code: Int) -> Identifier? {
 // Returns the identifier as a label prints it, such as "(01)".
 pub fn Identifier.text(self) -> Text { "({@code.zero_pad(2)})" }
 
+// Identifiers with the same subject answer the same question. A weight's last digit only places
+// its decimal point, so 3102 and 3103 are both the net weight in kilograms.
+pub fn Identifier.subject(self) -> Int {
+  if @kind.content is :weight(_) { @kind.first } else { @code }
+}
+
 // In GS1, an identifier's first two digits say how many digits it has.
 pub table digit_count(first_two: Int) -> Int {
   23..=25 or 40..=42 or 71                   => 3

@@ -46,3 +46,23 @@ test "brackets never mark a field, since a lot may contain them" {
   expect decoded("(10)A(3102)001250")
     == "position 1: expected the barcode's own text, with no brackets around its identifiers"
 }
+
+test "a field that's repeated exactly is shown once" {
+  expect decoded("310200125010A7|310200125010A7") == "(3102)12.50 kg (10)A7"
+}
+
+test "a field that's repeated with another value is rejected" {
+  expect decoded("10A7|200110A8") == "position 10: (10) lot differs from the one at position 1"
+  expect decoded("31020012503102001251")
+    == "position 11: (3102) net weight differs from the one at position 1"
+}
+
+test "a second net weight in the same unit can't move the decimal point" {
+  expect decoded("3102001250" + each("3103001250", "3103012500"))
+    == "position 11: (3103) net weight differs from the one at position 1"
+}
+
+test "a label may give its net and gross weights in both units" {
+  expect decoded("3102001000320200220533020010503402002315")
+    == "(3102)10.00 kg (3202)22.05 lb (3302)10.50 kg (3402)23.15 lb"
+}

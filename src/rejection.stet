@@ -17,6 +17,7 @@ pub type Problem =
   | bad_check_digit(Identifier, found: Int, expected: Int)
   | bad_date(Identifier, digits: Text)
   | backward_range(Identifier)
+  | conflict(Identifier, earlier_at: Int)
 
 // Positions count from 1.
 pub fn Rejection.message(self) -> Text { "position {@at + 1}: {@problem.message()}" }
@@ -39,6 +40,8 @@ fn Problem.message(self) -> Text {
       "{name(identifier)} has check digit {found}, but its other digits give {expected}"
     :bad_date(identifier, digits) => "{name(identifier)} {digits} isn't a date (YYMMDD)"
     :backward_range(identifier) => "{name(identifier)} has a range that ends before it begins"
+    :conflict(identifier, earlier_at) =>
+      "{name(identifier)} differs from the one at position {earlier_at + 1}"
   }
 }
 
