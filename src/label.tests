@@ -66,3 +66,7 @@ test "a label may give its net and gross weights in both units" {
   expect decoded("3102001000320200220533020010503402002315")
     == "(3102)10.00 kg (3202)22.05 lb (3302)10.50 kg (3402)23.15 lb"
 }
+
+test "each processor in the chain is a field of its own" {
+  expect decoded("7031276A|7032250B") == "(7031)A (country 276) (7032)B (country 250)"
+}

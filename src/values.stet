@@ -10,6 +10,8 @@ import ./weight { Weight }
 pub type Value =
   | verbatim(Text)
   | count(Int)
+  | countries(codes: List<Text>)
+  | plant(country: Text, approval: Text)
   | weight(Weight)
   | day(Date)
   | month(YearMonth)
@@ -19,6 +21,8 @@ pub fn Value.text(self) -> Text {
   match self {
     :verbatim(text) => text
     :count(count) => "{count}"
+    :countries(codes) => codes.join(", ")
+    :plant(country, approval) => "{approval} (country {country})"
     :weight(weight) => weight.text()
     :day(date) => "{date}"
     :month(month) => "{month}"
@@ -45,6 +49,8 @@ pub fn read(scan: [u8], element: Element, this_year: Year) -> Value {
     :digits => :verbatim(field.digits())
     :count => :count(field.number())
     :key => :verbatim(field.key())
+    :countries => :countries(field.countries())
+    :plant => :plant(field.part(0, 3).digits(), field.part(3, field.bytes.size).text())
     :weight(unit) => {
       :weight(Weight { digits: field.number(), places: element.identifier.code % 10, unit })
     }
@@ -90,6 +96,12 @@ fn Data.key(self) -> Str {
   }
 
   digits
+}
+
+fn Data.countries(self) -> List<Text> {
+  var codes = List<Text>()
+  for from in 0..@bytes.size by 3 { codes.push(@part(from, from + 3).digits()) }
+  codes
 }
 
 fn Data.day(self, this_year: Year) -> Date {

@@ -103,3 +103,22 @@ test "a slaughter date may be a range" {
   expect first("7007270102270132")
     == "position 11: (7007) slaughter date 270132 isn't a date (YYMMDD)"
 }
+
+test "a location number has a check digit too" {
+  identifier = each("410", "412", "414", "416")
+  expect first("{identifier}6291041500213") == "6291041500213"
+  expect first("{identifier}6291041500214").ends_with("check digit 4, but its other digits give 3")
+}
+
+test "countries are listed by their codes" {
+  expect first(each("422", "423", "424", "425", "426") + "036") == "036"
+  expect first(each("423", "425") + "036554840124276") == "036, 554, 840, 124, 276"
+  expect first("423036NZL") == "position 7: (423) first processed in needs a digit, not 'N'"
+}
+
+test "a plant is a country and an approval number" {
+  expect first("7030276BY-123") == "BY-123 (country 276)"
+  expect first("7039840244") == "244 (country 840)"
+  expect first("7031US0244") == "position 5: (7031) processor needs a digit, not 'U'"
+  expect first("7030840M 1") == "position 9: (7030) slaughterhouse can't contain a space"
+}
