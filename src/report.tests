@@ -1,0 +1,140 @@
+// Builds valid scans from generated fields, as a label printer would, and compares the whole report
+// with what was printed. Nothing here reads the program's table of identifiers.
+import ./identifiers
+import ./label
+
+type Digit = Int where 0 <= it <= 9
+type Places = Int where 0 <= it <= 5
+type Month = Int where 1 <= it <= 12
+type Day = Int where 0 <= it <= 28
+type Year = Int where 1978 <= it <= 2077
+
+// Most of these could be mistaken for the start of another field.
+table Piece | text: Str {
+  letter    | "A"
+  product   | "01"
+  date      | "17270104"
+  weight    | "3102001250"
+  bracket   | "(21)"
+}
+
+table WeightKind | prefix: Str | title: Str     | unit: Str {
+  net_kg         | "310"       | "net weight"   | "kg"
+  net_lb         | "320"       | "net weight"   | "lb"
+  gross_kg       | "330"       | "gross weight" | "kg"
+  gross_lb       | "340"       | "gross weight" | "lb"
+}
+
+table DateKind | code: Str | title: Str {
+  produced     | "11"      | "production date"
+  due          | "12"      | "payment due date"
+  packed       | "13"      | "packing date"
+  best         | "15"      | "best before"
+  sell         | "16"      | "sell by"
+  expires      | "17"      | "use by"
+}
+
+table TextKind | code: Str | title: Str              | longest: Int {
+  lot          | "10"      | "lot"                   | 20
+  serial       | "21"      | "serial number"         | 20
+  agreed       | "90"      | "agreed by partners"    | 30
+  company      | "99"      | "company internal"      | 90
+  extra_id     | "240"     | "additional product ID" | 30
+  customer     | "241"     | "customer part number"  | 30
+  animal       | "251"     | "source animal"         | 30
+  order        | "400"     | "purchase order"        | 30
+  cut          | "7002"    | "UNECE meat cut"        | 30
+}
+
+type Sample =
+  | product([Digit; 13])
+  | weight(WeightKind, Places, [Digit; 6])
+  | date(DateKind, Year, Month, Day)
+  | words(TextKind, Piece, List<Piece>)
+
+data Printed { code: Text, data: Text, title: Text, shown: Text, needs_separator: Bool = false }
+
+fn spell(digits: [Digit]) -> Text { digits.map(digit => "{digit}").join("") }
+
+fn print(sample: Sample) -> Printed {
+  match sample {
+    :product(digits) => {
+      var sum = 0, check = 0
+      for index, digit in digits { sum += digit * [3, 1][index % 2] }
+      while (sum + check) % 10 != 0 { check += 1 }
+      number = "{spell(digits)}{check}"
+      Printed { code: "01", data: number, title: "product", shown: number }
+    }
+    :weight(kind, places, digits) => {
+      var shown = spell(digits)
+      if places > 0 { shown.insert(6 - places, ".") }
+      while shown.size > 1 and shown[0] == '0' and shown[1] != '.' { shown = "{shown[1..]}" }
+      code = "{kind.prefix}{places}"
+      Printed { code, data: spell(digits), title: kind.title, shown: "{shown} {kind.unit}" }
+    }
+    :date(kind, year, month, day) => {
+      digits = "{(year % 100).zero_pad(2)}{month.zero_pad(2)}{day.zero_pad(2)}"
+      shown = "{year}-{month.zero_pad(2)}" + if day == 0 { "" } else { "-{day.zero_pad(2)}" }
+      Printed { code: kind.code, data: digits, title: kind.title, shown }
+    }
+    :words(kind, first, more) => {
+      all_words = first.text + more.map(piece => piece.text).join("")
+      text = all_words.first_bytes(kind.longest)
+      Printed { code: kind.code, data: text, title: kind.title, shown: text, needs_separator: true }
+    }
+  }
+}
+
+// Returns a scan and its report. Each Bool asks for a separator after a field that needs none.
+fn print_label(samples: [(Sample, Bool)]) -> (Text, Text) {
+  var scan = "", expected = "scan 1\n", seen = Set<Text>(), owes_separator = false
+  for (sample, has_spare) in samples {
+    field = print(sample)
+    if not seen.add("{field.code.first_bytes(3)}") { continue }
+
+    if owes_separator { scan.add("\u{1d}") }
+    scan.add(field.code + field.data + if has_spare { "\u{1d}" } else { "" })
+    owes_separator = field.needs_separator and not has_spare
+    code = "({field.code})"
+    expected.add("  {code.pad_end(6)} {field.title.pad_end(22)} {field.shown}\n")
+  }
+
+  (scan, expected)
+}
+
+test "a printed label reads back" (first: (Sample, Bool), more: List<(Sample, Bool)>) {
+  (scan, expected) = print_label([first] + more)
+  expect render(1, label.decode(scan, 2027)) == expected
+}
+
+test "a damaged scan is decoded, or rejected at a position within it" (
+  samples: List<(Sample, Bool)>,
+  position: u16,
+  new_byte: u8?,
+) {
+  var scan = copy print_label(samples).0.bytes
+  if not scan.is_empty() {
+    index = Int(position) % scan.size
+    if new_byte is some(byte) { scan[index] = byte } else { _ = scan.remove(index) }
+  }
+
+  fields = label.decode(scan, 2027) catch rejection {
+    expect 0 <= rejection.at <= scan.size
+    expect rejection.message().bytes.all(byte => byte is ' '..='~')
+    return
+  }
+
+  expect render(1, fields).lines().size == fields.size + 1
+}
+
+test "every identifier, with data of any size, is decoded or rejected without a panic" {
+  for code in 0..10_000 {
+    if identifiers.find(code) is none { continue }
+    for size in 0..=92 {
+      for filler in ["0", "1", "9", "A"] {
+        fields = label.decode(code.zero_pad(2) + filler.repeat(size), 2027) catch _ { continue }
+        expect render(1, fields).starts_with("scan 1\n  ({code.zero_pad(2)})")
+      }
+    }
+  }
+}
