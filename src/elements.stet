@@ -31,11 +31,14 @@ pub fn read(scan: [u8], start: Size) -> Element {
   require start <= scan.size
 
   (identifier, data_start) = read_identifier(scan, start)
-  available = scan[data_start..].find_or_end(separator)
-  (size, shortest, longest) = match identifier.kind.length {
-    :fixed(exact) => (min(available, exact), exact, exact)
-    :separated(low, high) => (available, low, high)
-    :groups(group, most) => (available, max(available, 1).round_up(group), group * most)
+  length = identifier.kind.length
+  rest = scan[data_start..]
+  reach = if length is :fixed(exact) { rest.first_items(exact) } else { rest }
+  size = reach.find_or_end(separator)
+  (shortest, longest) = match length {
+    :fixed(exact) => (exact, exact)
+    :separated(low, high) => (low, high)
+    :groups(group, most) => (max(size, 1).round_up(group), group * most)
   }
 
   if size > longest {
