@@ -26,9 +26,41 @@ pub fn first_start(scan: [u8]) -> Size {
   skip_separator(scan, prefix.size)
 }
 
+// GS1's table of predefined lengths, which go by an identifier's first two digits and include the
+// identifier. It's kept apart from the table of kinds, so that each checks the other.
+spec fn predefined_size(first_two: Int) -> Int? {
+  match first_two {
+    0 => 20
+    1..=3 | 41 => 16
+    4 => 18
+    11..=19 => 8
+    20 => 4
+    31..=36 => 10
+    else => none
+  }
+}
+
+// The element has the identifier that the scan spells there, and ends where GS1 says that it does.
+pub spec fn is_delimited(scan: [u8], element: Element) -> Bool {
+  Element { identifier, start, data_start, end } = element
+  if not start + 2 <= data_start < end <= scan.size { return false }
+
+  ends_right = match predefined_size(value_of_digits(scan[start..start + 2], 10)) {
+    some(size) => end == start + size
+    none => end == scan.size or scan[end] == 0x1d
+  }
+
+  ends_right
+    and scan[start..data_start].parse_digits(10) == identifier.code
+    and data_start - start
+      == (if identifier.code < 100 { 2 } else if identifier.code < 1000 { 3 } else { 4 })
+    and every at in data_start..end { scan[at] != 0x1d }
+}
+
 // Reads the element that begins at `start`.
 pub fn read(scan: [u8], start: Size) -> Element {
   require start <= scan.size
+  claim if succeeds { result.start == start and is_delimited(scan, result) }
 
   (identifier, data_start) = read_identifier(scan, start)
   length = identifier.kind.length

@@ -11,9 +11,34 @@ pub fn decode(scan: [u8], this_year: Year) -> List<Field> {
   without_repeats(read_fields(scan, this_year))
 }
 
+// Nothing lies between `end` and `next`, apart from one separator at most.
+spec fn adjoins(scan: [u8], end: Int, next: Int) -> Bool {
+  next == end or (next == end + 1 and scan.get(end) == 0x1d)
+}
+
 fn read_fields(scan: [u8], this_year: Year) -> List<Field> {
+  // The fields follow one another from the scanner's prefix, if any, to the end of the scan. So
+  // none begins inside another, and nothing is skipped.
+  claim if succeeds {
+    result.size > 0
+      and adjoins(scan, if scan.get(0) == ']' { 3 } else { 0 }, result[0].element.start)
+      and adjoins(scan, result[result.size - 1].element.end, scan.size)
+  }
+
+  claim if succeeds {
+    every i in 1..result.size {
+      adjoins(scan, result[i - 1].element.end, result[i].element.start)
+    }
+  }
+
+  claim if succeeds {
+    every field in result { elements.is_delimited(scan, field.element) }
+  }
+
   var fields = List<Field>(), at = elements.first_start(scan)
   loop {
+    invariant every field in fields { elements.is_delimited(scan, field.element) }
+
     element = elements.read(scan, at)
     fields.push(Field { element, value: values.read(scan, element, this_year) })
     at = elements.skip_separator(scan, element.end)
