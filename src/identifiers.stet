@@ -64,6 +64,11 @@ pub table Kind    | first: Int | last: Int | length: Length    | content: Conten
 
 pub data Identifier { code: Int, kind: Kind } where kind.first <= code <= kind.last
 
+// Only a net weight is ever called one.
+claim every identifier: Identifier {
+  (identifier.kind.title == "net weight") == (identifier.code / 10 is 310 | 320)
+}
+
 pub fn find(code: Int) -> Identifier? {
   kind = try Kind.all.first_where(kind => kind.first <= code <= kind.last)
   Identifier { code, kind }

@@ -34,9 +34,24 @@ pub fn Value.text(self) -> Text {
 const text_characters =
   ascii_set_where(c => c is '!' | '"' | '%'..='?' | 'A'..='Z' | '_' | 'a'..='z')
 
+// Identifiers 310n and 330n give kilograms, 320n and 340n give pounds, and no other gives a weight.
+// The value has the label's own digits, of which the last n are decimal places.
+pub spec fn is_true_to_weight(code: Int, data: [u8], value: Value) -> Bool {
+  is_kilograms = code / 10 is 310 | 330
+  is_pounds = code / 10 is 320 | 340
+  :weight(weight) = value else return not is_kilograms and not is_pounds
+
+  (if weight.unit is :pound { is_pounds } else { is_kilograms })
+    and data.parse_digits(10) == weight.digits
+    and weight.places == code % 10
+}
+
 // `this_year` decides the century of a date.
 pub fn read(scan: [u8], element: Element, this_year: Year) -> Value {
   require element.end <= scan.size
+  claim if succeeds {
+    is_true_to_weight(element.identifier.code, element.data_in(scan), result)
+  }
 
   field = Data {
     identifier: element.identifier,

@@ -13,4 +13,9 @@ pub type Places = Int where 0 <= it <= 5
 pub data Weight { digits: Digits, places: Places, unit: Unit }
 
 // Shows every decimal place that the label has, and always the unit, as in "12.50 kg".
-pub fn Weight.text(self) -> Text { "{decimal.text(@digits, @places)} {@unit.symbol}" }
+pub fn Weight.text(self) -> Text {
+  claim result
+    == fixed_point_text(@digits, @places) + if @unit is :pound { " lb".bytes } else { " kg".bytes }
+
+  "{decimal.text(@digits, @places)} {@unit.symbol}"
+}
