@@ -46,9 +46,20 @@ pub spec fn is_true_to_weight(code: Int, data: [u8], value: Value) -> Bool {
     and weight.places == code % 10
 }
 
+// Identifiers 00, 01, 02 and 41n give a key, which is kept as scanned and has the right check
+// digit.
+pub spec fn is_true_to_key(code: Int, data: [u8], value: Value) -> Bool {
+  if code is not (0..=2 | 410..=419) { return true }
+  value is :verbatim(shown) and shown.bytes == data and check_digit.is_valid(data)
+}
+
 // `this_year` decides the century of a date.
 pub fn read(scan: [u8], element: Element, this_year: Year) -> Value {
   require element.end <= scan.size
+  claim if succeeds {
+    is_true_to_key(element.identifier.code, element.data_in(scan), result)
+  }
+
   claim if succeeds {
     is_true_to_weight(element.identifier.code, element.data_in(scan), result)
   }
@@ -102,6 +113,9 @@ fn Data.number(self) -> Int {
 }
 
 fn Data.key(self) -> Str {
+  claim succeeds == check_digit.is_valid(@bytes)
+  claim if succeeds { result.bytes == @bytes }
+
   digits = @digits()
   last = @bytes.size - 1
   found = Int(@bytes[last] - '0')
