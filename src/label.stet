@@ -6,8 +6,24 @@ import ./values { Value }
 
 pub data Field { element: Element, value: Value }
 
+spec fn is_faithful(scan: [u8], field: Field) -> Bool {
+  elements.is_delimited(scan, field.element)
+    and values.is_true_to_scan(scan, field.element, field.value)
+}
+
+// Two fields answer the same question if they have one identifier, or are weights whose identifiers
+// differ only in the decimal point.
+spec fn are_rivals(a: Field, b: Field) -> Bool {
+  (first, second) = (a.element.identifier.code, b.element.identifier.code)
+  first == second or (3100 <= first <= 3699 and first / 10 == second / 10)
+}
+
 // Returns the scan's fields in order, each once, or fails with a Rejection.
 pub fn decode(scan: [u8], this_year: Year) -> List<Field> {
+  claim if succeeds {
+    every field in result { is_faithful(scan, field) }
+  }
+
   without_repeats(read_fields(scan, this_year))
 }
 
@@ -32,12 +48,12 @@ fn read_fields(scan: [u8], this_year: Year) -> List<Field> {
   }
 
   claim if succeeds {
-    every field in result { elements.is_delimited(scan, field.element) }
+    every field in result { is_faithful(scan, field) }
   }
 
   var fields = List<Field>(), at = elements.first_start(scan)
   loop {
-    invariant every field in fields { elements.is_delimited(scan, field.element) }
+    invariant every field in fields { is_faithful(scan, field) }
 
     element = elements.read(scan, at)
     fields.push(Field { element, value: values.read(scan, element, this_year) })
@@ -48,10 +64,45 @@ fn read_fields(scan: [u8], this_year: Year) -> List<Field> {
 
 fn Field.subject(self) -> Int { @element.identifier.subject() }
 
+proof fn rivals_share_a_subject() {
+  claim every a: Field {
+    every b: Field { are_rivals(a, b) == (a.subject() == b.subject()) }
+  }
+}
+
 // GS1 lets a field be repeated with the same value. With another, nobody can tell which is right.
 fn without_repeats(fields: [Field]) -> List<Field> {
+  claim succeeds == every a in fields {
+    every b in fields {
+      if are_rivals(a, b) { a.value == b.value }
+    }
+  }
+
+  claim if succeeds {
+    every field in result { fields.has(field) }
+  }
+
+  // No answer is lost.
+  claim if succeeds {
+    every field in fields {
+      any shown in result { are_rivals(shown, field) and shown.value == field.value }
+    }
+  }
+
+  proof rivals_share_a_subject()
   var kept = List<Field>()
-  for field in fields {
+  for index, field in fields {
+    invariant every shown in kept { fields.has(shown) }
+    invariant every done in fields[..index] {
+      any shown in kept {
+        shown.subject() == done.subject() and shown.value == done.value
+      }
+    }
+
+    invariant every i in 0..kept.size {
+      every j in 0..i { kept[i].subject() != kept[j].subject() }
+    }
+
     if kept.first_where(other => other.subject() == field.subject()) is some(earlier) {
       if earlier.value != field.value {
         fail Rejection {

@@ -36,7 +36,7 @@ const text_characters =
 
 // Identifiers 310n and 330n give kilograms, 320n and 340n give pounds, and no other gives a weight.
 // The value has the label's own digits, of which the last n are decimal places.
-pub spec fn is_true_to_weight(code: Int, data: [u8], value: Value) -> Bool {
+spec fn is_true_to_weight(code: Int, data: [u8], value: Value) -> Bool {
   is_kilograms = code / 10 is 310 | 330
   is_pounds = code / 10 is 320 | 340
   :weight(weight) = value else return not is_kilograms and not is_pounds
@@ -48,21 +48,30 @@ pub spec fn is_true_to_weight(code: Int, data: [u8], value: Value) -> Bool {
 
 // Identifiers 00, 01, 02 and 41n give a key, which is kept as scanned and has the right check
 // digit.
-pub spec fn is_true_to_key(code: Int, data: [u8], value: Value) -> Bool {
+spec fn is_true_to_key(code: Int, data: [u8], value: Value) -> Bool {
   if code is not (0..=2 | 410..=419) { return true }
   value is :verbatim(shown) and shown.bytes == data and check_digit.is_valid(data)
+}
+
+// A lot (10) or a serial number (21) is kept exactly as scanned.
+spec fn is_true_to_lot(code: Int, data: [u8], value: Value) -> Bool {
+  code is not (10 | 21) or (value is :verbatim(shown) and shown.bytes == data)
+}
+
+pub spec fn is_true_to_scan(scan: [u8], element: Element, value: Value) -> Bool {
+  if element.end > scan.size { return false }
+
+  code = element.identifier.code
+  data = scan[element.data_start..element.end]
+  is_true_to_weight(code, data, value)
+    and is_true_to_key(code, data, value)
+    and is_true_to_lot(code, data, value)
 }
 
 // `this_year` decides the century of a date.
 pub fn read(scan: [u8], element: Element, this_year: Year) -> Value {
   require element.end <= scan.size
-  claim if succeeds {
-    is_true_to_key(element.identifier.code, element.data_in(scan), result)
-  }
-
-  claim if succeeds {
-    is_true_to_weight(element.identifier.code, element.data_in(scan), result)
-  }
+  claim if succeeds { is_true_to_scan(scan, element, result) }
 
   field = Data {
     identifier: element.identifier,
