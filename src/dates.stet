@@ -25,6 +25,8 @@ pub fn Written.whole_month(self, this_year: Year) -> YearMonth? {
 
 // GS1 puts a two-digit year at most 49 years before this one, and at most 50 after it.
 fn full_year(year: TwoDigits, this_year: Year) -> Int {
+  claim result.floor_mod(100) == year and this_year - 49 <= result <= this_year + 50
+
   earliest = this_year - 49
   earliest + (year - earliest).floor_mod(100)
 }
