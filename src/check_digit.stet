@@ -28,9 +28,6 @@ proof fn one_digit_shifts_the_sum(digits: [u8], at: Int, other: u8, weight: Int)
   last = digits.size - 1
   if at < last {
     one_digit_shifts_the_sum(digits[..last], at, other, 4 - weight)
-    prove digits.with_item_at(at, other)[..last] == digits[..last].with_item_at(at, other)
-  } else {
-    prove digits.with_item_at(at, other)[..last] == digits[..last]
   }
 }
 
