@@ -65,6 +65,8 @@ pub fn read(scan: [u8], start: Size) -> Element {
   (identifier, data_start) = read_identifier(scan, start)
   length = identifier.kind.length
   rest = scan[data_start..]
+
+  // A fixed field ends after its size, so only a separator within that size can cut it short.
   reach = if length is :fixed(exact) { rest.first_items(exact) } else { rest }
   size = reach.find_or_end(separator)
   (shortest, longest) = match length {

@@ -52,3 +52,21 @@ test "the clock decides the century" with scenarios {
     expect run_command("17780101").stdout.contains("2078-01-01")
   })
 }
+
+test "a case of beef, as in the README" with scenarios {
+  with_tool(() => {
+    scan = "019061414100041132020045671327010410L3102A\u{1d}21000127"
+    expect run_command("", input: scan) == CommandResult {
+      stdout: """
+        scan 1
+          (01)   product                90614141000411
+          (3202) net weight             45.67 lb
+          (13)   packing date           2027-01-04
+          (10)   lot                    L3102A
+          (21)   serial number          000127
+
+
+        """,
+    }
+  })
+}

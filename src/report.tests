@@ -2,6 +2,7 @@
 // with what was printed. Nothing here reads the program's table of identifiers.
 import ./identifiers
 import ./label
+import ./rejection { Rejection }
 
 type Digit = Int where 0 <= it <= 9
 type Places = Int where 0 <= it <= 5
@@ -136,5 +137,44 @@ test "every identifier, with data of any size, is decoded or rejected without a 
         expect render(1, fields).starts_with("scan 1\n  ({code.zero_pad(2)})")
       }
     }
+  }
+}
+
+// The identifiers that generated labels leave out or seldom fill, each with the longest data that
+// GS1 allows.
+const longest_fields: List<(Text, Text, Text)> = [
+  ("00", "376104250021234569", "shipping container"),
+  ("02", "09506000134352", "contained product"),
+  ("20", "01", "product variant"),
+  ("21", "A".repeat(20), "serial number"),
+  ("30", "12345678", "piece count"),
+  ("37", "12345678", "contained count"),
+  ("90", "A".repeat(30), "agreed by partners"),
+  ("91", "A".repeat(90), "company internal"),
+  ("240", "A".repeat(30), "additional product ID"),
+  ("241", "A".repeat(30), "customer part number"),
+  ("251", "A".repeat(30), "source animal"),
+  ("400", "A".repeat(30), "purchase order"),
+  ("410", "6291041500213", "ship to"),
+  ("412", "6291041500213", "purchased from"),
+  ("414", "6291041500213", "location"),
+  ("416", "6291041500213", "production site"),
+  ("422", "036", "country of origin"),
+  ("423", "036".repeat(5), "first processed in"),
+  ("424", "036", "processed in"),
+  ("425", "036".repeat(5), "cut up in"),
+  ("426", "036", "wholly processed in"),
+  ("7002", "1".repeat(30), "UNECE meat cut"),
+  ("7006", "270104", "first freeze date"),
+  ("7007", "270102270104", "slaughter date"),
+  ("7030", "036" + "A".repeat(27), "slaughterhouse"),
+  ("7031", "036" + "A".repeat(27), "processor"),
+]
+
+test "each identifier has its title, and takes its longest data but no more" {
+  extra = each("1", "036")
+  for (code, data, title) in longest_fields {
+    expect render(1, label.decode(code + data, 2027)).contains(" {title.pad_end(22)} ")
+    expect label.decode(code + data + extra, 2027) fails Rejection { .. }
   }
 }
