@@ -21,3 +21,20 @@
 6. A date that isn't on the calendar is never shown.
 7. A scan that gives two different answers for one field, such as two net weights in kilograms, is
    never accepted.
+
+## Other rules that a user would notice
+- A scan's number is its line in the input, or its place among the arguments. An empty line is
+  skipped. Spaces aren't trimmed, since GS1 allows them in no field.
+- A scan may begin with `]C1`, `]e0`, `]d2`, `]Q3` or `]J1`. Any other such prefix is rejected.
+- One spare separator is allowed before the first field and after any field. Two in a row aren't.
+- A position counts the prefix and separators. It points at a wrong character, check digit or date,
+  and otherwise at the field's identifier.
+- A scan is rejected for its first faulty field. Conflicts between fields are looked for after that.
+- Fields are shown in the order scanned, and an exact repeat is shown once. Two weights of one kind
+  and unit have to have the same decimal places too, so 12.50 kg conflicts with 12.500 kg.
+- A label may give a weight in both kilograms and pounds. Both are shown, and they aren't compared.
+- A weight of zero is accepted.
+- The century of a date goes by this year on the computer's clock, in UTC.
+- Day 00 means that the label gives only a month, which is shown as in 2027-02. A first freeze date
+  or a slaughter date has to have its day, and a range of slaughter dates can't run backward.
+- Dates aren't compared with each other or with today, so expired meat is decoded like any other.
