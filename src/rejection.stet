@@ -54,6 +54,7 @@ fn describe(byte: u8) -> Text {
   match byte {
     ' ' => "a space"
     '!'..='~' => "'{Char(byte)}'"
+    0x80..=0xff => "a character that isn't ASCII"
     else => "byte 0x{Int(byte).hex(2)}"
   }
 }

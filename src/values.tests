@@ -122,3 +122,7 @@ test "a plant is a country and an approval number" {
   expect first("7031US0244") == "position 5: (7031) processor needs a digit, not 'U'"
   expect first("7030840M 1") == "position 9: (7030) slaughterhouse can't contain a space"
 }
+
+test "a character that isn't ASCII is described, and not named by one of its bytes" {
+  expect first("10Aé") == "position 4: (10) lot can't contain a character that isn't ASCII"
+}
