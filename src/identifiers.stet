@@ -1,4 +1,5 @@
 // The GS1 application identifiers that this program knows, and what each says about its field.
+import ./gs1
 import ./weight { Unit }
 
 // How a field's data ends. Only the identifiers in GS1's table of predefined lengths are `fixed`.
@@ -69,7 +70,17 @@ claim every identifier: Identifier {
   (identifier.kind.title == "net weight") == (identifier.code / 10 is 310 | 320)
 }
 
+// No two kinds share an identifier, so it doesn't matter which row comes first.
+claim every a: Identifier {
+  every b: Identifier {
+    if a.code == b.code { a == b }
+  }
+}
+
 pub fn find(code: Int) -> Identifier? {
+  claim (result is none) == (gs1.format_of(code) is none)
+  claim if result is some(identifier) { identifier.code == code }
+
   kind = try Kind.all.first_where(kind => kind.first <= code <= kind.last)
   Identifier { code, kind }
 }

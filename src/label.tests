@@ -70,3 +70,24 @@ test "a label may give its net and gross weights in both units" {
 test "each processor in the chain is a field of its own" {
   expect decoded("7031276A|7032250B") == "(7031)A (country 276) (7032)B (country 250)"
 }
+
+// The identifiers that README.md lists.
+fn is_supported(digits: Str) -> Bool {
+  code = digits.to_int() else return false
+  match digits.size {
+    2 => code is 0..=2 | 10..=13 | 15..=17 | 20 | 21 | 30 | 37 | 90..=99
+    3 => code is 240 | 241 | 251 | 400 | 410 | 412 | 414 | 416 | 422..=426
+    4 => (code / 10 is 310 | 320 | 330 | 340 and code % 10 <= 5)
+      or code is 7002 | 7006 | 7007 | 7030..=7039
+    else => false
+  }
+}
+
+test "a field is unknown unless it begins with a listed identifier" {
+  for number in 0..10_000 {
+    digits = number.zero_pad(4)
+    is_known = [2, 3, 4].any(size => is_supported(digits[..size]))
+    answer = decoded("10A|{digits}270104")
+    expect answer.starts_with("position 5: unknown identifier ({digits[..2]}") == not is_known
+  }
+}
