@@ -1,4 +1,5 @@
 // Finds where a field begins and ends, without looking at what its data means.
+import ./gs1
 import ./identifiers { Identifier }
 import ./rejection { Rejection }
 
@@ -18,6 +19,11 @@ const symbology_prefixes: List<Text> = ["]C1", "]e0", "]d2", "]Q3", "]J1"]
 // Returns where the first element begins. Some scanners send the barcode's opening FNC1 as a
 // separator.
 pub fn first_start(scan: [u8]) -> Size {
+  claim if succeeds { result == gs1.first_start(scan) and result <= scan.size }
+  claim if fails rejection {
+    rejection.at == 0 and gs1.first_start(scan) == 0 and gs1.field_at(scan, 0) is none
+  }
+
   if scan.starts_with("(") { fail Rejection { at: 0, problem: :bracketed } }
   if not scan.starts_with("]") { return skip_separator(scan, 0) }
 
@@ -26,18 +32,11 @@ pub fn first_start(scan: [u8]) -> Size {
   skip_separator(scan, prefix.size)
 }
 
-// GS1's table of predefined lengths, which go by an identifier's first two digits and include the
-// identifier. It's kept apart from the table of kinds, so that each checks the other.
-spec fn predefined_size(first_two: Int) -> Int? {
-  match first_two {
-    0 => 20
-    1..=3 | 41 => 16
-    4 => 18
-    11..=19 => 8
-    20 => 4
-    31..=36 => 10
-    else => none
-  }
+// The element as GS1's rules see it.
+pub spec fn Element.field_in(self, scan: [u8]) -> gs1.Field {
+  require @end <= scan.size
+
+  gs1.Field { start: @start, code: @identifier.code, data: scan[@data_start..@end] }
 }
 
 // The element has the identifier that the scan spells there, and ends where GS1 says that it does.
@@ -45,15 +44,14 @@ pub spec fn is_delimited(scan: [u8], element: Element) -> Bool {
   Element { identifier, start, data_start, end } = element
   if not start + 2 <= data_start < end <= scan.size { return false }
 
-  ends_right = match predefined_size(value_of_digits(scan[start..start + 2], 10)) {
+  ends_right = match gs1.predefined_size(value_of_digits(scan[start..start + 2], 10)) {
     some(size) => end == start + size
     none => end == scan.size or scan[end] == 0x1d
   }
 
   ends_right
     and scan[start..data_start].parse_digits(10) == identifier.code
-    and data_start - start
-      == (if identifier.code < 100 { 2 } else if identifier.code < 1000 { 3 } else { 4 })
+    and data_start - start == gs1.identifier_size(identifier.code)
     and every at in data_start..end { scan[at] != 0x1d }
 }
 
@@ -61,6 +59,8 @@ pub spec fn is_delimited(scan: [u8], element: Element) -> Bool {
 pub fn read(scan: [u8], start: Size) -> Element {
   require start <= scan.size
   claim if succeeds { result.start == start and is_delimited(scan, result) }
+  claim if succeeds { gs1.field_at(scan, start) == result.field_in(scan) }
+  claim if fails rejection { gs1.field_at(scan, start) is none and rejection.at == start }
 
   (identifier, data_start) = read_identifier(scan, start)
   length = identifier.kind.length
@@ -94,6 +94,11 @@ pub fn skip_separator(scan: [u8], at: Size) -> Size {
 
 // Returns the identifier at `start`, and the index after it.
 fn read_identifier(scan: [u8], start: Size) -> (Identifier, Size) {
+  claim if succeeds { gs1.identifier_at(scan, start) == result.0.code }
+  claim if fails rejection {
+    gs1.identifier_at(scan, start) is none and rejection.at == start
+  }
+
   if scan.get(start) is not some('0'..='9') {
     fail Rejection { at: start, problem: :no_identifier }
   }

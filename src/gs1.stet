@@ -37,3 +37,87 @@ pub spec fn format_of(code: Int) -> Format? {
     else => none
   }
 }
+
+spec fn Format.allows_size(self, size: Int) -> Bool {
+  match self {
+    :text(longest) => 1 <= size <= longest
+    :key(exact) => size == exact
+    :variant => size == 2
+    :count => 1 <= size <= 8
+    :weight(_) | :date => size == 6
+    :days(most) => size % 6 == 0 and 1 <= size / 6 <= most
+    :countries(most) => size % 3 == 0 and 1 <= size / 3 <= most
+    :plant => 4 <= size <= 30
+  }
+}
+
+// Whether an identifier is known, and its data may be this long.
+pub spec fn allows_size(code: Int, size: Int) -> Bool {
+  format_of(code) is some(format) and format.allows_size(size)
+}
+
+// GS1's table of predefined lengths, which go by an identifier's first two digits and include the
+// identifier. Any other field runs to a separator or the end of the scan.
+pub spec fn predefined_size(first_two: Int) -> Int? {
+  match first_two {
+    0 => 20
+    1..=3 | 41 => 16
+    4 => 18
+    11..=19 => 8
+    20 => 4
+    31..=36 => 10
+    else => none
+  }
+}
+
+// How many digits an identifier is written with.
+pub spec fn identifier_size(code: Int) -> Int {
+  if code < 100 { 2 } else if code < 1000 { 3 } else { 4 }
+}
+
+// The known identifier that the scan spells at `start`, if any.
+pub spec fn identifier_at(scan: [u8], start: Int) -> Int? {
+  spelled_at(scan, start, 2) else spelled_at(scan, start, 3) else spelled_at(scan, start, 4)
+}
+
+spec fn spelled_at(scan: [u8], start: Int, size: Int) -> Int? {
+  if not 0 <= start <= start + size <= scan.size { return none }
+  code = try scan[start..start + size].parse_digits(10)
+  if format_of(code) is not none and identifier_size(code) == size { code } else { none }
+}
+
+// A field whose identifier is at index `start` of the scan.
+pub spec data Field { start: Int, code: Int, data: List<u8> }
+
+pub spec fn Field.data_start(self) -> Int { @start + identifier_size(@code) }
+
+pub spec fn Field.end(self) -> Int { @data_start() + @data.size }
+
+// The field at `start`, or none unless it has a known identifier and data of a size that's allowed.
+pub spec fn field_at(scan: [u8], start: Int) -> Field? {
+  code = try identifier_at(scan, start)
+  data_start = start + identifier_size(code)
+  next_separator = data_start + scan[data_start..].find_or_end(0x1d)
+  end = match predefined_size(value_of_digits(scan[start..start + 2], 10)) {
+    some(size) => start + size
+    none => next_separator
+  }
+
+  if end > next_separator or not allows_size(code, end - data_start) { return none }
+  Field { start, code, data: scan[data_start..end] }
+}
+
+// One separator may come before the first field, and after any field.
+pub spec fn past_separator(scan: [u8], at: Int) -> Int {
+  if scan.get(at) == 0x1d { at + 1 } else { at }
+}
+
+// Where the first field begins. A scanner's prefix other than these is left in, to be rejected.
+pub spec fn first_start(scan: [u8]) -> Int {
+  has_prefix = scan.starts_with("]C1")
+    or scan.starts_with("]e0")
+    or scan.starts_with("]d2")
+    or scan.starts_with("]Q3")
+    or scan.starts_with("]J1")
+  past_separator(scan, if has_prefix { 3 } else { 0 })
+}
