@@ -20,6 +20,10 @@ const symbology_prefixes: List<Text> = ["]C1", "]e0", "]d2", "]Q3", "]J1"]
 // separator.
 pub fn first_start(scan: [u8]) -> Size {
   claim if succeeds { result == gs1.first_start(scan) and result <= scan.size }
+  claim if succeeds {
+    result == gs1.past_separator(scan, if scan.get(0) == ']' { 3 } else { 0 })
+  }
+
   claim if fails rejection {
     rejection.at == 0 and gs1.first_start(scan) == 0 and gs1.field_at(scan, 0) is none
   }

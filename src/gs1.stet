@@ -1,7 +1,9 @@
 // The rules for reading a scan, which the decoder is proved to follow. None of this runs.
 //
-// It imports nothing from the decoder, and repeats what the table in identifiers.stet says, so that
+// It calls none of the decoder's code, and repeats what the table in identifiers.stet says, so that
 // a slip in either one fails a proof. A new identifier has to be added to both.
+import time
+import ./check_digit
 
 // What an identifier's data is made of.
 pub spec type Format =
@@ -120,4 +122,81 @@ pub spec fn first_start(scan: [u8]) -> Int {
     or scan.starts_with("]Q3")
     or scan.starts_with("]J1")
   past_separator(scan, if has_prefix { 3 } else { 0 })
+}
+
+// GS1's "character set 82": the printable ASCII characters, less the space and these twelve.
+pub spec fn is_text_character(byte: u8) -> Bool {
+  '!' <= byte <= '~'
+    and byte is not ('#' | '$' | '@' | '[' | '\\' | ']' | '^' | '`' | '{' | '|' | '}' | '~')
+}
+
+pub spec fn first_non_text(data: [u8]) -> Int? {
+  data.find_where(byte => not is_text_character(byte))
+}
+
+pub spec fn first_non_digit(data: [u8]) -> Int? { data.find_where(byte => not '0' <= byte <= '9') }
+
+// What six digits say as YYMMDD, which may not be on the calendar.
+pub spec data Day { year: Int, month: Int, day: Int }
+
+pub spec fn two_digits(data: [u8], at: Int) -> Int {
+  10 * ((data.get(at) else '0') - '0') + (data.get(at + 1) else '0') - '0'
+}
+
+// The year is in this century, unless that puts it over 50 years ahead or 50 or more behind.
+pub spec fn day_of(yymmdd: [u8], this_year: Int) -> Day {
+  ahead = two_digits(yymmdd, 0) - this_year % 100
+  shift = if ahead > 50 { -100 } else if ahead <= -50 { 100 } else { 0 }
+  Day { year: this_year + ahead + shift, month: two_digits(yymmdd, 2), day: two_digits(yymmdd, 4) }
+}
+
+// Day 00 passes, since it stands for the whole month.
+spec fn Day.is_on_calendar(self) -> Bool {
+  0 <= @year <= 9999 and 1 <= @month <= 12 and @day <= time.month_length(@year, @month)
+}
+
+spec fn Day.is_before(self, other: Day) -> Bool {
+  (@year, @month, @day) < (other.year, other.month, other.day)
+}
+
+// A date is at fault at its first character that isn't a digit, or else as a whole.
+pub spec fn date_fault(yymmdd: [u8], this_year: Int, needs_day: Bool) -> Int? {
+  if first_non_digit(yymmdd) is some(at) { return at }
+  date = day_of(yymmdd, this_year)
+  if date.is_on_calendar() and not (needs_day and date.day == 0) { none } else { 0 }
+}
+
+// One date, or the first and last of a range.
+pub spec fn days_fault(data: [u8], this_year: Int) -> Int? {
+  if data.size <= 6 { return date_fault(data, this_year, true) }
+
+  (first, last) = (data[..6], data[6..])
+  if date_fault(first, this_year, true) is some(at) { return at }
+  if date_fault(last, this_year, true) is some(at) { return 6 + at }
+  if day_of(last, this_year).is_before(day_of(first, this_year)) { 6 } else { none }
+}
+
+pub spec fn key_fault(data: [u8]) -> Int? {
+  if first_non_digit(data) is some(at) { return at }
+  if check_digit.is_valid(data) { none } else { data.size - 1 }
+}
+
+// Three digits for the country, and then text.
+pub spec fn plant_fault(data: [u8]) -> Int? {
+  if data.size < 3 { return 0 }
+  if first_non_digit(data[..3]) is some(at) { return at }
+  3 + try first_non_text(data[3..])
+}
+
+// The index in the field's data of its first fault, or none if it's valid.
+pub spec fn Field.fault(self, this_year: Int) -> Int? {
+  format = format_of(@code) else return 0
+  match format {
+    :text(_) => first_non_text(@data)
+    :key(_) => key_fault(@data)
+    :variant | :count | :weight(_) | :countries(_) => first_non_digit(@data)
+    :date => date_fault(@data, this_year, false)
+    :days(_) => days_fault(@data, this_year)
+    :plant => plant_fault(@data)
+  }
 }

@@ -3,6 +3,7 @@ import time { Date, Year, YearMonth }
 import ./check_digit
 import ./dates
 import ./elements { Element }
+import ./gs1
 import ./identifiers { Identifier }
 import ./rejection { Rejection }
 import ./weight { Weight }
@@ -71,6 +72,10 @@ pub spec fn is_true_to_scan(scan: [u8], element: Element, value: Value) -> Bool 
 // `this_year` decides the century of a date.
 pub fn read(scan: [u8], element: Element, this_year: Year) -> Value {
   require element.end <= scan.size
+  proved require gs1.allows_size(element.identifier.code, element.end - element.data_start)
+  spec fault = element.field_in(scan).fault(this_year)
+  claim if succeeds { fault is none }
+  claim if fails rejection { fault == rejection.at - element.data_start }
   claim if succeeds { is_true_to_scan(scan, element, result) }
 
   field = Data {
@@ -102,6 +107,9 @@ fn Data.part(self, from: Size, to: Size) -> Data {
 }
 
 fn Data.text(self) -> Str {
+  claim if succeeds { gs1.first_non_text(@bytes) is none }
+  claim if fails rejection { gs1.first_non_text(@bytes) == rejection.at - @at }
+
   if @bytes.find_where(byte => not text_characters.has(byte)) is some(index) {
     fail Rejection { at: @at + index, problem: :bad_character(@identifier, @bytes[index]) }
   }
@@ -110,6 +118,9 @@ fn Data.text(self) -> Str {
 }
 
 fn Data.digits(self) -> Str {
+  claim if succeeds { gs1.first_non_digit(@bytes) is none }
+  claim if fails rejection { gs1.first_non_digit(@bytes) == rejection.at - @at }
+
   if @bytes.find_where(byte => not byte.is_digit()) is some(index) {
     fail Rejection { at: @at + index, problem: :not_a_digit(@identifier, @bytes[index]) }
   }
@@ -122,6 +133,8 @@ fn Data.number(self) -> Int {
 }
 
 fn Data.key(self) -> Str {
+  claim if succeeds { gs1.key_fault(@bytes) is none }
+  claim if fails rejection { gs1.key_fault(@bytes) == rejection.at - @at }
   claim succeeds == check_digit.is_valid(@bytes)
   claim if succeeds { result.bytes == @bytes }
 
@@ -137,22 +150,60 @@ fn Data.key(self) -> Str {
 }
 
 fn Data.countries(self) -> List<Text> {
+  claim if succeeds { gs1.first_non_digit(@bytes) is none }
+  claim if fails rejection { gs1.first_non_digit(@bytes) == rejection.at - @at }
+
   var codes = List<Text>()
   for from in 0..@bytes.size by 3 { codes.push(@part(from, from + 3).digits()) }
   codes
 }
 
+fn Data.written(self) -> dates.Written {
+  proved require @bytes.size == 6
+  claim if succeeds { gs1.first_non_digit(@bytes) is none }
+  claim if fails rejection { gs1.first_non_digit(@bytes) == rejection.at - @at }
+  claim if succeeds {
+    result.year == gs1.two_digits(@bytes, 0)
+      and result.month == gs1.two_digits(@bytes, 2)
+      and result.day == gs1.two_digits(@bytes, 4)
+  }
+
+  dates.Written.from_number(@number())
+}
+
+spec fn is_day(date: Date, written: gs1.Day) -> Bool {
+  date.year == written.year and date.month == written.month and date.day == written.day
+}
+
 fn Data.day(self, this_year: Year) -> Date {
-  dates.Written.from_number(@number()).date(this_year)
+  proved require @bytes.size == 6
+  claim if succeeds { gs1.date_fault(@bytes, this_year, true) is none }
+  claim if fails rejection {
+    gs1.date_fault(@bytes, this_year, true) == rejection.at - @at
+  }
+
+  claim if succeeds { is_day(result, gs1.day_of(@bytes, this_year)) }
+
+  @written().date(this_year)
     else fail Rejection { at: @at, problem: :bad_date(@identifier, @digits()) }
 }
 
 fn Data.day_or_month(self, this_year: Year) -> Value {
-  written = dates.Written.from_number(@number())
+  proved require @bytes.size == 6
+  claim if succeeds { gs1.date_fault(@bytes, this_year, false) is none }
+  claim if fails rejection {
+    gs1.date_fault(@bytes, this_year, false) == rejection.at - @at
+  }
+
+  written = @written()
   if written.whole_month(this_year) is some(month) { :month(month) } else { :day(@day(this_year)) }
 }
 
 fn Data.day_or_range(self, this_year: Year) -> Value {
+  proved require @bytes.size is 6 | 12
+  claim if succeeds { gs1.days_fault(@bytes, this_year) is none }
+  claim if fails rejection { gs1.days_fault(@bytes, this_year) == rejection.at - @at }
+
   first = @part(0, 6).day(this_year)
   if @bytes.size == 6 { return :day(first) }
 
