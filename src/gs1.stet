@@ -200,3 +200,31 @@ pub spec fn Field.fault(self, this_year: Int) -> Int? {
     :plant => plant_fault(@data)
   }
 }
+
+// YYYY-MM-DD, or YYYY-MM for day 00.
+spec fn Day.text(self) -> [u8] {
+  month = zero_padded(@year, 4) + "-" + zero_padded(@month, 2)
+  if @day == 0 { month } else { month + "-" + zero_padded(@day, 2) }
+}
+
+pub spec fn groups_of_three(data: [u8]) -> [[u8]] {
+  range_list(0, data.size / 3).map(group => data[3 * group..3 * group + 3])
+}
+
+// The value that the clerk is shown for a valid field.
+pub spec fn Field.shown(self, this_year: Int) -> [u8] {
+  format = format_of(@code) else return []
+  if not format.allows_size(@data.size) { return [] }
+
+  match format {
+    :text(_) | :key(_) | :variant => @data
+    :count => decimal(value_of_digits(@data, 10))
+    :weight(is_pounds) => fixed_point_text(value_of_digits(@data, 10), @code % 10)
+      + if is_pounds { " lb".bytes } else { " kg".bytes }
+    :date | :days(_) if @data.size == 6 => day_of(@data, this_year).text()
+    :date | :days(_) =>
+      day_of(@data[..6], this_year).text() + " to " + day_of(@data[6..], this_year).text()
+    :countries(_) => groups_of_three(@data).join(", ")
+    :plant => @data[3..] + " (country " + @data[..3] + ")"
+  }
+}

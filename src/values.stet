@@ -18,7 +18,24 @@ pub type Value =
   | month(YearMonth)
   | range(first: Date, last: Date)
 
+// What `text` returns, for claims to use.
+pub spec fn Value.spelling(self) -> [u8] {
+  match self {
+    :verbatim(text) => text.bytes
+    :count(count) => signed_decimal(count)
+    :countries(codes) => codes.map(code => code.bytes).join(", ")
+    :plant(country, approval) => approval.bytes + " (country " + country.bytes + ")"
+    :weight(weight) => fixed_point_text(weight.digits, weight.places)
+      + if weight.unit is :pound { " lb".bytes } else { " kg".bytes }
+    :day(date) => time.date_text(date)
+    :month(month) => zero_padded(month.year, 4) + "-" + zero_padded(month.month, 2)
+    :range(first, last) => time.date_text(first) + " to " + time.date_text(last)
+  }
+}
+
 pub fn Value.text(self) -> Text {
+  claim result == @spelling()
+
   match self {
     :verbatim(text) => text
     :count(count) => "{count}"
@@ -69,6 +86,47 @@ pub spec fn is_true_to_scan(scan: [u8], element: Element, value: Value) -> Bool 
     and is_true_to_lot(code, data, value)
 }
 
+spec fn is_day(date: Date, written: gs1.Day) -> Bool {
+  date.year == written.year and date.month == written.month and date.day == written.day
+}
+
+spec fn is_dated(value: Value, data: [u8], this_year: Int) -> Bool {
+  written = gs1.day_of(data, this_year)
+  match value {
+    :day(date) => data.size == 6 and is_day(date, written)
+    :month(month) => data.size == 6
+      and written == gs1.Day { year: month.year, month: month.month, day: 0 }
+    :range(first, last) => data.size == 12
+      and is_day(first, gs1.day_of(data[..6], this_year))
+      and is_day(last, gs1.day_of(data[6..], this_year))
+    else => false
+  }
+}
+
+// The field is valid, and the value is the one that its data gives.
+pub spec fn Value.is_read_from(self, field: gs1.Field, this_year: Int) -> Bool {
+  gs1.Field { code, data, .. } = field
+  format = gs1.format_of(code) else return false
+  if not gs1.allows_size(code, data.size) or field.fault(this_year) is not none { return false }
+
+  match format {
+    :text(_) | :key(_) | :variant => self is :verbatim(text) and text.bytes == data
+    :count => self is :count(count) and count == value_of_digits(data, 10)
+    :weight(_) => is_true_to_weight(code, data, self)
+    :date | :days(_) => is_dated(self, data, this_year)
+    :countries(_) =>
+      self is :countries(codes) and codes.map(each => each.bytes) == gs1.groups_of_three(data)
+    :plant => self is :plant(country, approval)
+      and country.bytes == data[..3]
+      and approval.bytes == data[3..]
+  }
+}
+
+pub proof fn is_shown_as_scanned(value: Value, field: gs1.Field, this_year: Int) {
+  require value.is_read_from(field, this_year)
+  claim value.spelling() == field.shown(this_year)
+}
+
 // `this_year` decides the century of a date.
 pub fn read(scan: [u8], element: Element, this_year: Year) -> Value {
   require element.end <= scan.size
@@ -77,6 +135,7 @@ pub fn read(scan: [u8], element: Element, this_year: Year) -> Value {
   claim if succeeds { fault is none }
   claim if fails rejection { fault == rejection.at - element.data_start }
   claim if succeeds { is_true_to_scan(scan, element, result) }
+  claim if succeeds { result.is_read_from(element.field_in(scan), this_year) }
 
   field = Data {
     identifier: element.identifier,
@@ -150,6 +209,10 @@ fn Data.key(self) -> Str {
 }
 
 fn Data.countries(self) -> List<Text> {
+  claim if succeeds {
+    result.map(code => code.bytes) == gs1.groups_of_three(@bytes)
+  }
+
   claim if succeeds { gs1.first_non_digit(@bytes) is none }
   claim if fails rejection { gs1.first_non_digit(@bytes) == rejection.at - @at }
 
@@ -171,10 +234,6 @@ fn Data.written(self) -> dates.Written {
   dates.Written.from_number(@number())
 }
 
-spec fn is_day(date: Date, written: gs1.Day) -> Bool {
-  date.year == written.year and date.month == written.month and date.day == written.day
-}
-
 fn Data.day(self, this_year: Year) -> Date {
   proved require @bytes.size == 6
   claim if succeeds { gs1.date_fault(@bytes, this_year, true) is none }
@@ -191,6 +250,7 @@ fn Data.day(self, this_year: Year) -> Date {
 fn Data.day_or_month(self, this_year: Year) -> Value {
   proved require @bytes.size == 6
   claim if succeeds { gs1.date_fault(@bytes, this_year, false) is none }
+  claim if succeeds { is_dated(result, @bytes, this_year) }
   claim if fails rejection {
     gs1.date_fault(@bytes, this_year, false) == rejection.at - @at
   }
@@ -202,6 +262,7 @@ fn Data.day_or_month(self, this_year: Year) -> Value {
 fn Data.day_or_range(self, this_year: Year) -> Value {
   proved require @bytes.size is 6 | 12
   claim if succeeds { gs1.days_fault(@bytes, this_year) is none }
+  claim if succeeds { is_dated(result, @bytes, this_year) }
   claim if fails rejection { gs1.days_fault(@bytes, this_year) == rejection.at - @at }
 
   first = @part(0, 6).day(this_year)
