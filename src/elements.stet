@@ -38,9 +38,8 @@ pub fn first_start(scan: [u8]) -> Size {
 
 // The element as GS1's rules see it.
 pub spec fn Element.field_in(self, scan: [u8]) -> gs1.Field {
-  require @end <= scan.size
-
-  gs1.Field { start: @start, code: @identifier.code, data: scan[@data_start..@end] }
+  data = if @end <= scan.size { scan[@data_start..@end] } else { [] }
+  gs1.Field { start: @start, code: @identifier.code, data }
 }
 
 // The element has the identifier that the scan spells there, and ends where GS1 says that it does.

@@ -228,3 +228,22 @@ pub spec fn Field.shown(self, this_year: Int) -> [u8] {
     :plant => @data[3..] + " (country " + @data[..3] + ")"
   }
 }
+
+// The index in the scan at which it's rejected.
+pub spec data Fault { at: Int }
+
+// The fields from `start` to the end of the scan, or the first fault in them.
+pub spec fn fields_from(scan: [u8], start: Int, this_year: Int) -> [Field] fails Fault {
+  decreases scan.size - start
+
+  field = field_at(scan, start) else fail Fault { at: start }
+  if field.fault(this_year) is some(at) { fail Fault { at: field.data_start() + at } }
+
+  next = past_separator(scan, field.end())
+  if next >= scan.size { [field] } else { [field] + fields_from(scan, next, this_year) }
+}
+
+// All of a scan's fields, repeats included.
+pub spec fn all_fields(scan: [u8], this_year: Int) -> [Field] fails Fault {
+  fields_from(scan, first_start(scan), this_year)
+}

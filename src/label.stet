@@ -1,10 +1,14 @@
 // Decodes one whole scan.
 import time { Year }
 import ./elements { Element }
+import ./gs1
 import ./rejection { Rejection }
 import ./values { Value }
 
 pub data Field { element: Element, value: Value }
+
+// The field as GS1's rules see it.
+pub spec fn Field.as_scanned(self, scan: [u8]) -> gs1.Field { @element.field_in(scan) }
 
 spec fn is_faithful(scan: [u8], field: Field) -> Bool {
   elements.is_delimited(scan, field.element)
@@ -51,9 +55,22 @@ fn read_fields(scan: [u8], this_year: Year) -> List<Field> {
     every field in result { is_faithful(scan, field) }
   }
 
+  spec whole = gs1.all_fields(scan, this_year)
+  claim if succeeds { whole == result.map(field => field.as_scanned(scan)) }
+  claim if succeeds {
+    every field in result { field.value.is_read_from(field.as_scanned(scan), this_year) }
+  }
+
+  claim if fails rejection { whole fails fault and fault.at == rejection.at }
+
   var fields = List<Field>(), at = elements.first_start(scan)
   loop {
+    spec rest = gs1.fields_from(scan, at, this_year)
+
     invariant every field in fields { is_faithful(scan, field) }
+    invariant every field in fields { field.value.is_read_from(field.as_scanned(scan), this_year) }
+    invariant if rest succeeds { whole == fields.map(field => field.as_scanned(scan)) + rest }
+    invariant if rest fails fault { whole fails fault }
 
     element = elements.read(scan, at)
     fields.push(Field { element, value: values.read(scan, element, this_year) })
