@@ -247,3 +247,48 @@ pub spec fn fields_from(scan: [u8], start: Int, this_year: Int) -> [Field] fails
 pub spec fn all_fields(scan: [u8], this_year: Int) -> [Field] fails Fault {
   fields_from(scan, first_start(scan), this_year)
 }
+
+// Two fields answer the same question if they have one identifier, or are weights whose identifiers
+// differ only in the decimal point.
+pub spec fn are_rivals(first: Int, second: Int) -> Bool {
+  first == second or (3100 <= first <= 3699 and first / 10 == second / 10)
+}
+
+// Rivals agree if they're written the same, apart from a count's leading zeros.
+pub spec fn agree(a: Field, b: Field) -> Bool {
+  if a.code != b.code { return false }
+  if format_of(a.code) is some(:count) {
+    value_of_digits(a.data, 10) == value_of_digits(b.data, 10)
+  } else {
+    a.data == b.data
+  }
+}
+
+// Whether the field at `index` has an earlier rival.
+pub spec fn is_repeat(fields: [Field], index: Int) -> Bool {
+  index < fields.size and any i in 0..index { are_rivals(fields[i].code, fields[index].code) }
+}
+
+// Whether it has an earlier rival that gives another answer.
+pub spec fn is_conflict(fields: [Field], index: Int) -> Bool {
+  index < fields.size and any i in 0..index {
+    are_rivals(fields[i].code, fields[index].code) and not agree(fields[i], fields[index])
+  }
+}
+
+// Leaves out the repeats in the first `count` fields, or fails at the first conflict.
+pub spec fn without_repeats(fields: [Field], count: Int) -> [Field] fails Fault {
+  decreases count
+
+  if not 0 < count <= fields.size { return [] }
+  last = count - 1
+  kept = without_repeats(fields, last)
+  if is_conflict(fields, last) { fail Fault { at: fields[last].start } }
+  if is_repeat(fields, last) { kept } else { kept + [fields[last]] }
+}
+
+// The fields that are shown for a scan, or where it's rejected.
+pub spec fn decode(scan: [u8], this_year: Int) -> [Field] fails Fault {
+  fields = all_fields(scan, this_year)
+  without_repeats(fields, fields.size)
+}

@@ -15,20 +15,8 @@ spec fn is_faithful(scan: [u8], field: Field) -> Bool {
     and values.is_true_to_scan(scan, field.element, field.value)
 }
 
-// Two fields answer the same question if they have one identifier, or are weights whose identifiers
-// differ only in the decimal point.
 spec fn are_rivals(a: Field, b: Field) -> Bool {
-  (first, second) = (a.element.identifier.code, b.element.identifier.code)
-  first == second or (3100 <= first <= 3699 and first / 10 == second / 10)
-}
-
-// Returns the scan's fields in order, each once, or fails with a Rejection.
-pub fn decode(scan: [u8], this_year: Year) -> List<Field> {
-  claim if succeeds {
-    every field in result { is_faithful(scan, field) }
-  }
-
-  without_repeats(read_fields(scan, this_year))
+  gs1.are_rivals(a.element.identifier.code, b.element.identifier.code)
 }
 
 // Nothing lies between `end` and `next`, apart from one separator at most.
@@ -36,19 +24,63 @@ spec fn adjoins(scan: [u8], end: Int, next: Int) -> Bool {
   next == end or (next == end + 1 and scan.get(end) == 0x1d)
 }
 
-fn read_fields(scan: [u8], this_year: Year) -> List<Field> {
-  // The fields follow one another from the scanner's prefix, if any, to the end of the scan. So
-  // none begins inside another, and nothing is skipped.
+// The fields follow one another from the scanner's prefix, if any, to the end of the scan. So none
+// begins inside another, and nothing is skipped.
+spec fn is_covered_by(scan: [u8], fields: [gs1.Field]) -> Bool {
+  fields.size > 0
+    and adjoins(scan, if scan.get(0) == ']' { 3 } else { 0 }, fields[0].start)
+    and (every i in 1..fields.size { adjoins(scan, fields[i - 1].end(), fields[i].start) })
+    and adjoins(scan, fields[fields.size - 1].end(), scan.size)
+}
+
+// Returns the scan's fields in order, each once, or fails with a Rejection.
+pub fn decode(scan: [u8], this_year: Year) -> List<Field> {
+  // It accepts just the scans that the rules do, with the same fields, and rejects the others at
+  // the same position.
+  spec ruled = gs1.decode(scan, this_year)
+  claim if succeeds { ruled == result.map(field => field.as_scanned(scan)) }
+  claim if fails rejection { ruled fails fault and fault.at == rejection.at }
+
   claim if succeeds {
-    result.size > 0
-      and adjoins(scan, if scan.get(0) == ']' { 3 } else { 0 }, result[0].element.start)
-      and adjoins(scan, result[result.size - 1].element.end, scan.size)
+    every field in result {
+      is_faithful(scan, field) and field.value.is_read_from(field.as_scanned(scan), this_year)
+    }
+  }
+
+  // No part of the scan is lost: each of its fields is shown, or says the same as one that is.
+  claim if succeeds {
+    gs1.all_fields(scan, this_year) returns all
+      and is_covered_by(scan, all)
+      and every field in all {
+        any shown in result { gs1.agree(shown.as_scanned(scan), field) }
+      }
+  }
+
+  // No question has two answers, in the scan or in the result.
+  claim if succeeds {
+    gs1.all_fields(scan, this_year) returns all and every a in all {
+      every b in all {
+        if gs1.are_rivals(a.code, b.code) { gs1.agree(a, b) }
+      }
+    }
   }
 
   claim if succeeds {
-    every i in 1..result.size {
-      adjoins(scan, result[i - 1].element.end, result[i].element.start)
+    every i in 0..result.size {
+      every j in 0..i { not are_rivals(result[i], result[j]) }
     }
+  }
+
+  fields = read_fields(scan, this_year)
+  proof fields_adjoin(scan, gs1.first_start(scan), this_year)
+  proof values_compare_as_data(scan, this_year, fields)
+  proof repeats_follow_the_rules(scan, this_year, fields, fields.size)
+  without_repeats(fields)
+}
+
+fn read_fields(scan: [u8], this_year: Year) -> List<Field> {
+  claim if succeeds {
+    adjoins(scan, if scan.get(0) == ']' { 3 } else { 0 }, gs1.first_start(scan))
   }
 
   claim if succeeds {
@@ -87,6 +119,65 @@ proof fn rivals_share_a_subject() {
   }
 }
 
+// What `without_repeats` makes of the first `count` fields. It compares their values, where the
+// rules compare their data.
+spec fn first_of_each(fields: [Field], count: Int) -> [Field] fails gs1.Fault {
+  decreases count
+
+  if not 0 < count <= fields.size { return [] }
+  kept = first_of_each(fields, count - 1)
+  (earlier, last) = (fields[..count - 1], fields[count - 1])
+  if any other in earlier { are_rivals(other, last) and other.value != last.value } {
+    fail gs1.Fault { at: last.element.start }
+  }
+
+  if any other in earlier { are_rivals(other, last) } { kept } else { kept + [last] }
+}
+
+proof fn fields_adjoin(scan: [u8], start: Int, this_year: Int) {
+  decreases scan.size - start
+  claim if gs1.fields_from(scan, start, this_year) returns fields {
+    fields.size > 0
+      and fields[0].start == start
+      and (every i in 1..fields.size { adjoins(scan, fields[i - 1].end(), fields[i].start) })
+      and adjoins(scan, fields[fields.size - 1].end(), scan.size)
+  }
+
+  if gs1.field_at(scan, start) is some(field) {
+    fields_adjoin(scan, gs1.past_separator(scan, field.end()), this_year)
+  }
+}
+
+proof fn values_compare_as_data(scan: [u8], this_year: Int, fields: [Field]) {
+  require every field in fields { field.value.is_read_from(field.as_scanned(scan), this_year) }
+  claim every a in fields {
+    every b in fields {
+      if are_rivals(a, b) {
+        (a.value == b.value) == gs1.agree(a.as_scanned(scan), b.as_scanned(scan))
+      }
+    }
+  } by {
+    values.equal_if_they_agree(a.value, b.value, a.as_scanned(scan), b.as_scanned(scan), this_year)
+  }
+}
+
+proof fn repeats_follow_the_rules(scan: [u8], this_year: Int, fields: [Field], count: Int) {
+  require 0 <= count <= fields.size
+  require every field in fields { field.value.is_read_from(field.as_scanned(scan), this_year) }
+  decreases count
+
+  spec scanned = fields.map(field => field.as_scanned(scan))
+  spec ruled = gs1.without_repeats(scanned, count)
+  claim if first_of_each(fields, count) returns kept {
+    ruled == kept.map(field => field.as_scanned(scan))
+  }
+
+  claim if first_of_each(fields, count) fails fault { ruled fails fault }
+
+  values_compare_as_data(scan, this_year, fields)
+  if count > 0 { repeats_follow_the_rules(scan, this_year, fields, count - 1) }
+}
+
 // GS1 lets a field be repeated with the same value. With another, nobody can tell which is right.
 fn without_repeats(fields: [Field]) -> List<Field> {
   claim succeeds == every a in fields {
@@ -99,6 +190,12 @@ fn without_repeats(fields: [Field]) -> List<Field> {
     every field in result { fields.has(field) }
   }
 
+  claim if succeeds {
+    every i in 0..result.size {
+      every j in 0..i { not are_rivals(result[i], result[j]) }
+    }
+  }
+
   // No answer is lost.
   claim if succeeds {
     every field in fields {
@@ -106,10 +203,15 @@ fn without_repeats(fields: [Field]) -> List<Field> {
     }
   }
 
+  spec whole = first_of_each(fields, fields.size)
+  claim if succeeds { whole == result }
+  claim if fails rejection { whole fails fault and fault.at == rejection.at }
+
   proof rivals_share_a_subject()
   var kept = List<Field>()
   for index, field in fields {
-    invariant every shown in kept { fields.has(shown) }
+    invariant first_of_each(fields, index) == kept
+    invariant every shown in kept { fields[..index].has(shown) }
     invariant every done in fields[..index] {
       any shown in kept {
         shown.subject() == done.subject() and shown.value == done.value

@@ -91,3 +91,49 @@ test "a field is unknown unless it begins with a listed identifier" {
     expect answer.starts_with("position 5: unknown identifier ({digits[..2]}") == not is_known
   }
 }
+
+// One field for each question that a label can answer, with the value that's shown for it.
+fn every_kind_of_field() -> List<(Text, Text, Text)> {
+  var fields = List<(Text, Text, Text)>()
+  for code in 0..10_000 {
+    digits = code.zero_pad(2)
+    if not is_supported(digits) or (3100 <= code <= 3499 and code % 10 != 0) { continue }
+
+    (data, shown) = match code {
+      0 => ("376104250021234569", "376104250021234569")
+      1 | 2 => ("09506000134352", "09506000134352")
+      410..=419 => ("6291041500213", "6291041500213")
+      11..=17 | 7006 | 7007 => ("270104", "2027-01-04")
+      422..=426 => ("036", "036")
+      3100 | 3300 => ("000012", "12 kg")
+      3200 | 3400 => ("000012", "12 lb")
+      7030..=7039 => ("036A", "A (country 036)")
+      else => ("12", "12")
+    }
+
+    fields.push((digits, data, shown))
+  }
+
+  fields
+}
+
+test "a scan with every kind of field loses none, and a conflict at its end is still found" {
+  fields = every_kind_of_field()
+  expect fields.size == 54
+  scan = fields.map(((code, data, _)) => "{code}{data}|").join("")
+  all_shown = fields.map(((code, _, shown)) => "({code}){shown}").join(" ")
+  expect decoded(scan) == all_shown
+  expect decoded(scan + scan) == all_shown
+  expect decoded(scan + scan + "7039036B")
+    == "position {2 * scan.size + 1}: (7039) processor differs from the one at position "
+      + "{scan.size - 8}"
+}
+
+test "a count is the same with leading zeros, and a lot isn't" {
+  expect decoded("3012|300012") == "(30)12"
+  expect decoded("1012|100012") == "position 6: (10) lot differs from the one at position 1"
+}
+
+test "a faulty field is reported before an earlier conflict" {
+  expect decoded("10A|10B|05") == "position 9: unknown identifier (05)"
+}

@@ -127,6 +127,19 @@ pub proof fn is_shown_as_scanned(value: Value, field: gs1.Field, this_year: Int)
   claim value.spelling() == field.shown(this_year)
 }
 
+// So comparing two rivals' values is the same as comparing what the label says.
+pub proof fn equal_if_they_agree(
+  a: Value,
+  b: Value,
+  first: gs1.Field,
+  second: gs1.Field,
+  this_year: Int,
+) {
+  require a.is_read_from(first, this_year), b.is_read_from(second, this_year)
+  require gs1.are_rivals(first.code, second.code)
+  claim (a == b) == gs1.agree(first, second)
+}
+
 // `this_year` decides the century of a date.
 pub fn read(scan: [u8], element: Element, this_year: Year) -> Value {
   require element.end <= scan.size
