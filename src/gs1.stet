@@ -40,6 +40,49 @@ pub spec fn format_of(code: Int) -> Format? {
   }
 }
 
+// What the clerk is told that a known identifier means.
+pub spec fn title_of(code: Int) -> [u8] {
+  match code {
+    0 => "shipping container"
+    1 => "product"
+    2 => "contained product"
+    10 => "lot"
+    11 => "production date"
+    12 => "payment due date"
+    13 => "packing date"
+    15 => "best before"
+    16 => "sell by"
+    17 => "use by"
+    20 => "product variant"
+    21 => "serial number"
+    30 => "piece count"
+    37 => "contained count"
+    90 => "agreed by partners"
+    91..=99 => "company internal"
+    240 => "additional product ID"
+    241 => "customer part number"
+    251 => "source animal"
+    400 => "purchase order"
+    410 => "ship to"
+    412 => "purchased from"
+    414 => "location"
+    416 => "production site"
+    422 => "country of origin"
+    423 => "first processed in"
+    424 => "processed in"
+    425 => "cut up in"
+    426 => "wholly processed in"
+    3100..=3299 => "net weight"
+    3300..=3499 => "gross weight"
+    7002 => "UNECE meat cut"
+    7006 => "first freeze date"
+    7007 => "slaughter date"
+    7030 => "slaughterhouse"
+    7031..=7039 => "processor"
+    else => ""
+  }
+}
+
 spec fn Format.allows_size(self, size: Int) -> Bool {
   match self {
     :text(longest) => 1 <= size <= longest

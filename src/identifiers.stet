@@ -70,6 +70,10 @@ claim every identifier: Identifier {
   (identifier.kind.title == "net weight") == (identifier.code / 10 is 310 | 320)
 }
 
+pub proof fn has_the_right_title(identifier: Identifier) {
+  claim identifier.kind.title.bytes == gs1.title_of(identifier.code)
+}
+
 // No two kinds share an identifier, so it doesn't matter which row comes first.
 claim every a: Identifier {
   every b: Identifier {
