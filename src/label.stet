@@ -35,6 +35,9 @@ spec fn is_covered_by(scan: [u8], fields: [gs1.Field]) -> Bool {
 
 // Returns the scan's fields in order, each once, or fails with a Rejection.
 pub fn decode(scan: [u8], this_year: Year) -> List<Field> {
+  claim never panics
+  claim terminates
+
   // It accepts just the scans that the rules do, with the same fields, and rejects the others at
   // the same position.
   spec ruled = gs1.decode(scan, this_year)
