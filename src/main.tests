@@ -28,6 +28,16 @@ test "a rejected scan shows none of its fields, and the next is still decoded" w
   })
 }
 
+test "a rejected argument exits with 1, wherever it comes" with scenarios {
+  with_tool(() => {
+    reason = "rejected at position 1: unknown identifier (14)\n"
+    expect run_command("14270104 10A")
+      == CommandResult { exit_code: 1, stdout: lot_report(2, "A"), stderr: "scan 1 {reason}" }
+    expect run_command("10A 14270104")
+      == CommandResult { exit_code: 1, stdout: lot_report(1, "A"), stderr: "scan 2 {reason}" }
+  })
+}
+
 test "each scan is answered before the next arrives" with scenarios {
   with_tool(() => {
     process = start_command("")

@@ -108,6 +108,33 @@ test "a printed label reads back" (first: (Sample, Bool), more: List<(Sample, Bo
   expect render(1, label.decode(scan, 2027)) == expected
 }
 
+// A faulty field, how far into it the fault is, and how the message about it begins.
+table Faulty   | text: Str          | offset: Int | reason: Str {
+  not_a_field  | "A1"               | 0           | "expected the digits of an identifier"
+  cut_off      | "310"              | 0           | "the identifier is incomplete"
+  unknown_date | "14270104"         | 0           | "unknown identifier (14)"
+  unknown_part | "242A"             | 0           | "unknown identifier (242)"
+  ounces       | "3562001250"       | 0           | "unknown identifier (3562)"
+  short_weight | "320200125"        | 0           | "(3202) net weight is too short"
+  long_count   | "30123456789"      | 0           | "(30) piece count is too long"
+  point        | "3102012.50"       | 7           | "(3102) net weight needs a digit, not '.'"
+  space        | "21A B"            | 3           | "(21) serial number can't contain a space"
+  check_digit  | "0109506000134353" | 15          | "(01) product has check digit 3"
+  leap_day     | "17270229"         | 2           | "(17) use by 270229 isn't a date"
+  backward     | "7007270102270101" | 10          | "(7007) slaughter date has a range that ends before"
+}
+
+test "the first faulty field in a label is named, with its position and reason" (
+  samples: List<(Sample, Bool)>,
+  later: Faulty,
+) {
+  faulty = each(Faulty.all)
+  valid = each("", "]C1") + print_label(samples).0.trim_suffix("\u{1d}") + "\u{1d}"
+  scan = "{valid}{faulty.text}\u{1d}{later.text}"
+  message = render(1, label.decode(scan, 2027)) catch rejection { rejection.message() }
+  expect message.starts_with("position {valid.size + faulty.offset + 1}: {faulty.reason}")
+}
+
 test "a damaged scan is decoded, or rejected at a position within it" (
   samples: List<(Sample, Bool)>,
   position: u16,
