@@ -1,0 +1,68 @@
+// The lemmas behind label.stet's claims.
+part of label
+
+proof fn rivals_share_a_subject() {
+  claim every a: Field {
+    every b: Field { are_rivals(a, b) == (a.subject() == b.subject()) }
+  }
+}
+
+// What `without_repeats` makes of the first `count` fields. It compares their values, where the
+// rules compare their data.
+spec fn first_of_each(fields: [Field], count: Int) -> [Field] fails gs1.Fault {
+  decreases count
+
+  if not 0 < count <= fields.size { return [] }
+  kept = first_of_each(fields, count - 1)
+  (earlier, last) = (fields[..count - 1], fields[count - 1])
+  if any other in earlier { are_rivals(other, last) and other.value != last.value } {
+    fail gs1.Fault { at: last.element.start }
+  }
+
+  if any other in earlier { are_rivals(other, last) } { kept } else { kept + [last] }
+}
+
+// The rules themselves skip nothing.
+proof fn fields_adjoin(scan: [u8], start: Int, this_year: Int) {
+  decreases scan.size - start
+  claim if gs1.fields_from(scan, start, this_year) returns fields {
+    fields.size > 0
+      and fields[0].start == start
+      and (every i in 1..fields.size { adjoins(scan, fields[i - 1].end(), fields[i].start) })
+      and adjoins(scan, fields[fields.size - 1].end(), scan.size)
+  }
+
+  if gs1.field_at(scan, start) is some(field) {
+    fields_adjoin(scan, gs1.past_separator(scan, field.end()), this_year)
+  }
+}
+
+proof fn values_compare_as_data(scan: [u8], this_year: Int, fields: [Field]) {
+  require every field in fields { field.value.is_read_from(field.as_scanned(scan), this_year) }
+  claim every a in fields {
+    every b in fields {
+      if are_rivals(a, b) {
+        (a.value == b.value) == gs1.agree(a.as_scanned(scan), b.as_scanned(scan))
+      }
+    }
+  } by {
+    values.equal_if_they_agree(a.value, b.value, a.as_scanned(scan), b.as_scanned(scan), this_year)
+  }
+}
+
+proof fn repeats_follow_the_rules(scan: [u8], this_year: Int, fields: [Field], count: Int) {
+  require 0 <= count <= fields.size
+  require every field in fields { field.value.is_read_from(field.as_scanned(scan), this_year) }
+  decreases count
+
+  spec scanned = fields.map(field => field.as_scanned(scan))
+  spec ruled = gs1.without_repeats(scanned, count)
+  claim if first_of_each(fields, count) returns kept {
+    ruled == kept.map(field => field.as_scanned(scan))
+  }
+
+  claim if first_of_each(fields, count) fails fault { ruled fails fault }
+
+  values_compare_as_data(scan, this_year, fields)
+  if count > 0 { repeats_follow_the_rules(scan, this_year, fields, count - 1) }
+}
