@@ -25,6 +25,7 @@
 ## Other rules that a user would notice
 - A scan's number is its line in the input, or its place among the arguments. An empty line is
   skipped. Spaces aren't trimmed, since GS1 allows them in no field.
+- A byte-order mark at the start of the input is dropped, and positions don't count it.
 - A scan may begin with `]C1`, `]e0`, `]d2`, `]Q3` or `]J1`. Any other such prefix is rejected.
 - One spare separator is allowed before the first field and after any field. Two in a row aren't.
 - A position counts the prefix and separators. It points at a wrong character, check digit or date,
@@ -32,6 +33,8 @@
 - A scan is rejected for its first faulty field. Conflicts between fields are looked for after that.
 - Fields are shown in the order scanned, and an exact repeat is shown once. Two weights of one kind
   and unit have to have the same decimal places too, so 12.50 kg conflicts with 12.500 kg.
+- A count is shown without its leading zeros, so 12 and 0012 don't conflict. Any other repeat has to
+  be written the same, so one slaughter date conflicts with a range of just that day.
 - A label may give a weight in both kilograms and pounds. Both are shown, and they aren't compared.
 - A weight of zero is accepted.
 - The century of a date goes by this year on the computer's clock, in UTC.

@@ -45,25 +45,38 @@ which identifiers must or mustn't appear together aren't checked.
 
 ## What's proved
 
-For every scan that's accepted:
-- Each field ends where GS1 says for its identifier, and the fields that are read follow one another
-  to the end of the scan. So none begins inside a lot number, and nothing is skipped but single
-  separators and the scanner's prefix. Lots and serial numbers are kept exactly.
-- A weight has the label's own digits, the decimal places that its identifier gives, and the right
-  unit, and its text has just those. Only a net weight has the title "net weight".
+[src/gs1.stet](src/gs1.stet) states the rules for reading a scan, apart from the decoder's code: the
+identifiers above, their titles, sizes and characters, the dates and the repeats. For every scan:
+- It's accepted if it keeps those rules, and rejected if it doesn't. Any identifier that isn't listed
+  is unknown. Decoding always ends, and can't crash unless memory runs out.
+- A rejected scan prints no fields, and its message gives the position of its first faulty field,
+  character, check digit or date, or else of its first conflict.
+- An accepted scan prints exactly its report, with each field's identifier, title and value in the
+  order scanned, and without repeats.
+
+And for every scan that's accepted:
+- Each field ends where GS1 says for its identifier, and the fields follow one another to the end of
+  the scan. So none begins inside a lot number, and nothing is skipped but single separators and the
+  scanner's prefix. Lots and serial numbers are shown exactly.
+- No field has two different values, and each is shown or repeats one that is.
+- A weight's line has the label's own digits, the decimal places that its identifier gives, and the
+  right unit. Only a net weight has the title "net weight".
+- A date is on the calendar, and is shown with the year, month and day of its six digits. Its year is
+  from 49 years before the clock's to 50 after it.
 - Product, container and location numbers have the right check digit, which any one wrong digit
   would break.
-- No field has two different values, and dropping a repeated field loses no value.
 
-It's also proved that a two-digit year is put from 49 years before this one to 50 after it.
+The proofs begin where one scan's bytes are handed to the decoder, and end where its text is handed
+over to be printed. They take Stet's own library as correct, and can't tell whether src/gs1.stet
+matches GS1's specification.
 
 ## What's only tested
 
-That valid scans are accepted; each rejection's position and wording; the size limits and characters
-of variable fields; which scanner prefixes are allowed; reading dates, counts, countries and plants;
-putting each title and value into the report; and the command's input, output and exit codes.
-Generated labels are compared with a separate model, and damaged ones are tried for crashes. Indexes
-and arithmetic that aren't proved safe are checked at run time.
+Splitting the input and the arguments into scans, the exit code, and that the output arrives. Also
+the reason that a rejection gives after its position, including where a conflict's earlier field is.
+Generated labels, with and without a faulty field, are compared with a separate model, and damaged
+ones are tried for crashes. Outside decoding, indexes and arithmetic that aren't proved safe are
+checked at run time.
 
 The identifiers were written from knowledge of the GS1 General Specifications, with no copy to check
 against, and no real scanner was tried.

@@ -21,7 +21,7 @@ pub type Content =
   | date  // its day may be 00
   | days  // a date that has its day, or the first and last of a range
 
-// Each kind of field has the identifiers from `first` to `last`.
+// Each kind of field has the identifiers from `first` to `last`. gs1.stet has to say the same.
 pub table Kind    | first: Int | last: Int | length: Length    | content: Content   | title: Str {
   sscc            | 0          | 0         | :fixed(18)        | :key               | "shipping container"
   product         | 1          | 1         | :fixed(14)        | :key               | "product"
