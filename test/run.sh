@@ -39,3 +39,16 @@ expect_text out 09506000134352
 
 expect_exit 2 "$PROGRAM" < .
 expect_text err 'meatlabel: '
+
+# On a full disk, the run stops at the first report that's lost, and says which. It doesn't go on to
+# scan 3, and the rejection before it doesn't hide the loss behind exit code 1.
+printf '05\n3102001250\n06\n' > scans
+cat > expected <<'END'
+scan 1 rejected at position 1: unknown identifier (05)
+meatlabel: stopped at scan 2, whose report couldn't be written
+END
+
+for command in '"$PROGRAM" < scans' '"$PROGRAM" $(cat scans)'; do
+  expect_exit 3 sh -c "$command > /dev/full"
+  cut -d: -f1,2 err | diff expected -
+done
