@@ -37,6 +37,9 @@ fn Session.receive(edit self, scan: [u8]) {
       }
     }
 
+  // It returns only once the system has taken the report. Text in a buffer could still be lost.
+  claim if succeeds { io.printed() == [] or io.write_stdout returned _ }
+
   claim before io.print_error(text) {
     any Clock.now() returned now {
       gs1.decode(scan, time.date(now).year) fails fault
