@@ -21,6 +21,7 @@
 6. A date that isn't on the calendar is never shown.
 7. A scan that gives two different answers for one field, such as two net weights in kilograms, is
    never accepted.
+8. No scan is taken after one whose report couldn't be written, and the exit code shows the loss.
 
 ## Other rules that a user would notice
 - A scan's number is its line in the input, or its place among the arguments. An empty line is

@@ -18,7 +18,8 @@ on each line, until Ctrl-D. You can also pipe scans in, or give them as argument
 
 A rejected scan shows no fields, and the later ones are still decoded. Its message goes to standard
 error, and the position counts from 1. The exit code is 0 if every scan was decoded, 1 if any was
-rejected, and 2 for a wrong option or input that can't be read.
+rejected, and 2 for a wrong option or input that can't be read. If a report can't be written, as on
+a full disk, the run stops there with 3 and names that scan. A closed pipe stops it quietly with 141.
 
 **The scanner has to send the group separator** (ASCII 29, which is `\035` above and Ctrl-] on a
 keyboard). Without it, a lot takes in the fields after it, and nothing can tell unless that makes
@@ -52,7 +53,8 @@ identifiers above, their titles, sizes and characters, the dates and the repeats
 - A rejected scan prints no fields, and its message gives the position of its first faulty field,
   character, check digit or date, or else of its first conflict.
 - An accepted scan prints exactly its report, with each field's identifier, title and value in the
-  order scanned, and without repeats.
+  order scanned, and without repeats. If that can't be written, no later scan is taken, and the exit
+  code isn't 0, 1 or 2.
 
 And for every scan that's accepted:
 - Each field ends where GS1 says for its identifier, and the fields follow one another to the end of
@@ -66,17 +68,17 @@ And for every scan that's accepted:
 - Product, container and location numbers have the right check digit, which any one wrong digit
   would break.
 
-The proofs begin where one scan's bytes are handed to the decoder, and end where its text is handed
-over to be printed. They take Stet's own library as correct, and can't tell whether src/gs1.stet
-matches GS1's specification.
+The proofs begin where one scan's bytes are handed to the decoder, and end where the system takes
+its report. They take Stet's own library as correct, and can't tell whether src/gs1.stet matches
+GS1's specification.
 
 ## What's only tested
 
-Splitting the input and the arguments into scans, the exit code, and that the output arrives. Also
-the reason that a rejection gives after its position, including where a conflict's earlier field is.
-Generated labels, with and without a faulty field, are compared with a separate model, and damaged
-ones are tried for crashes. Outside decoding, indexes and arithmetic that aren't proved safe are
-checked at run time.
+Splitting the input and the arguments into scans, the exact exit code, and that messages arrive.
+Also the reason that a rejection gives after its position, including where a conflict's earlier
+field is. Generated labels, with and without a faulty field, are compared with a separate model, and
+damaged ones are tried for crashes. Outside decoding, indexes and arithmetic that aren't proved safe
+are checked at run time.
 
 The identifiers were written from knowledge of the GS1 General Specifications, with no copy to check
 against, and no real scanner was tried.

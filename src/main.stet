@@ -17,6 +17,9 @@ Options is cli.Cli { scans as "SCAN" }
 
 type Session { scan_number: Int = 0, has_rejected: Bool = false }
 
+// A scan's report couldn't be written.
+type Unwritten { cause: io.Error }
+
 spec fn rejected_at(scan_number: Int, position: Int) -> [u8] {
   "scan " + signed_decimal(scan_number) + " rejected at position " + signed_decimal(position) + ": "
 }
@@ -30,7 +33,8 @@ fn Session.receive(edit self, scan: [u8]) {
     or any Clock.now() returned now {
       year = time.date(now).year
       if gs1.decode(scan, year) returns fields {
-        io.printed() == report.expected(@scan_number, fields, year) + "\n"
+        (io.write_stdout failed _
+            or io.printed() == report.expected(@scan_number, fields, year) + "\n")
           and @has_rejected == old @has_rejected
       } else {
         io.printed() == [] and io.print_error called and @has_rejected
@@ -39,6 +43,7 @@ fn Session.receive(edit self, scan: [u8]) {
 
   // It returns only once the system has taken the report. Text in a buffer could still be lost.
   claim if succeeds { io.printed() == [] or io.write_stdout returned _ }
+  claim fails == io.write_stdout failed _
 
   claim before io.print_error(text) {
     any Clock.now() returned now {
@@ -58,16 +63,31 @@ fn Session.receive(edit self, scan: [u8]) {
   }
 
   proof report.shows_the_scan(@scan_number, scan, this_year)
-  Console.print(report.render(@scan_number, fields))
+  io.write_stdout(report.render(@scan_number, fields) + "\n") catch cause {
+    fail Unwritten { cause }
+  }
+}
+
+fn Session.receive_all(edit self, arguments: [Text]) {
+  for scan in arguments { @receive(scan) }
+  if arguments.is_empty() { io.stdin().each_line(line => @receive(line)) }
 }
 
 fn main() -> u8 {
+  // Once a report is lost, no other scan is taken, and the exit code can't hide the loss.
+  claim before Session.receive(_, _) { io.write_stdout never failed _ }
+  claim if io.write_stdout failed _ { result > 2 }
+
   options = cli.read<Options>("meatlabel") catch e { return cli.report(e) }
   var session = Session {}
-  for scan in options.scans { session.receive(scan) }
-  if options.scans.is_empty() {
-    io.stdin().each_line(line => session.receive(line)) catch e {
-      return io.report(2, "meatlabel: {e}")
+  session.receive_all(options.scans) catch e {
+    return match e {
+      io.Error(cause) => io.report(2, "meatlabel: {cause}")
+      Unwritten { cause } if cause.reason is :closed => 141  // quietly, as is usual after `| head`
+      Unwritten { cause } => io.report(
+        3,
+        "meatlabel: stopped at scan {session.scan_number}, whose report couldn't be written: {cause}",
+      )
     }
   }
 

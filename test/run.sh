@@ -52,3 +52,7 @@ for command in '"$PROGRAM" < scans' '"$PROGRAM" $(cat scans)'; do
   expect_exit 3 sh -c "$command > /dev/full"
   cut -d: -f1,2 err | diff expected -
 done
+
+# A reader that has had enough ends the run, with no message.
+yes 10A | { "$PROGRAM" 2> err || echo $? > code; } | head -n 1 > out
+[ "$(cat code err)" = 141 ]
