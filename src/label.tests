@@ -137,3 +137,9 @@ test "a count is the same with leading zeros, and a lot isn't" {
 test "a faulty field is reported before an earlier conflict" {
   expect decoded("10A|10B|05") == "position 9: unknown identifier (05)"
 }
+
+test "a character that isn't ASCII is blamed, and not the size that its bytes make" {
+  not_ascii = "can't contain a character that isn't ASCII"
+  expect decoded("10ABCDEFGHIJKLMNOPQRSß") == "position 22: (10) lot {not_ascii}"
+  expect decoded("10L3102A↔21000127456789") == "position 9: (10) lot {not_ascii}"
+}
