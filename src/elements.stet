@@ -63,7 +63,9 @@ pub fn read(scan: [u8], start: Size) -> Element {
   require start <= scan.size
   claim if succeeds { result.start == start and is_delimited(scan, result) }
   claim if succeeds { gs1.field_at(scan, start) == result.field_in(scan) }
-  claim if fails rejection { gs1.field_at(scan, start) is none and rejection.at == start }
+  claim if fails rejection {
+    gs1.field_at(scan, start) is none and rejection.at == gs1.unread_fault(scan, start)
+  }
 
   (identifier, data_start) = read_identifier(scan, start)
   length = identifier.kind.length

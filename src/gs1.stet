@@ -138,18 +138,31 @@ pub spec fn Field.data_start(self) -> Int { @start + identifier_size(@code) }
 
 pub spec fn Field.end(self) -> Int { @data_start() + @data.size }
 
-// The field at `start`, or none unless it has a known identifier and data of a size that's allowed.
-pub spec fn field_at(scan: [u8], start: Int) -> Field? {
+// The field at `start` if its identifier is known, whatever the size of its data.
+spec fn written_at(scan: [u8], start: Int) -> Field? {
   code = try identifier_at(scan, start)
   data_start = start + identifier_size(code)
   next_separator = data_start + scan[data_start..].find_or_end(0x1d)
   end = match predefined_size(value_of_digits(scan[start..start + 2], 10)) {
-    some(size) => start + size
+    some(size) => min(start + size, next_separator)
     none => next_separator
   }
 
-  if end > next_separator or not allows_size(code, end - data_start) { return none }
   Field { start, code, data: scan[data_start..end] }
+}
+
+// The field at `start`, or none unless it has a known identifier and data of a size that's allowed.
+pub spec fn field_at(scan: [u8], start: Int) -> Field? {
+  field = try written_at(scan, start)
+  if allows_size(field.code, field.data.size) { field } else { none }
+}
+
+// The index of the fault where `field_at` finds no field. Sizes count bytes, which only match
+// characters in ASCII, so any other character is at fault before the size is.
+pub spec fn unread_fault(scan: [u8], start: Int) -> Int {
+  field = written_at(scan, start) else return start
+  at = field.data.find_where(byte => byte >= 0x80) else return start
+  field.data_start() + at
 }
 
 // One separator may come before the first field, and after any field.
@@ -279,7 +292,7 @@ pub spec data Fault { at: Int }
 pub spec fn fields_from(scan: [u8], start: Int, this_year: Int) -> [Field] fails Fault {
   decreases scan.size - start
 
-  field = field_at(scan, start) else fail Fault { at: start }
+  field = field_at(scan, start) else fail Fault { at: unread_fault(scan, start) }
   if field.fault(this_year) is some(at) { fail Fault { at: field.data_start() + at } }
 
   next = past_separator(scan, field.end())

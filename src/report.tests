@@ -205,3 +205,23 @@ test "each identifier has its title, and takes its longest data but no more" {
     expect label.decode(code + data + extra, 2027) fails Rejection { .. }
   }
 }
+
+// Characters that no field may hold, of one to four bytes.
+const strays: List<Text> = [" ", "ß", "↔", "🥩"]
+
+test "a stray character in place of any of a field's own is rejected at its position" (
+  sample: Sample,
+) {
+  printed = print(sample)
+  fields = [(printed.code, printed.data)] + longest_fields.map(((code, data, _)) => (code, data))
+  after = each("", "\u{1d}21A")
+  for (code, data) in fields {
+    for index in 0..data.size {
+      for stray in strays {
+        scan = "{code}{data[..index]}{stray}{data[index + 1..]}{after}"
+        at = code.size + index
+        expect label.decode(scan, 2027) fails rejection and rejection.at == at
+      }
+    }
+  }
+}
