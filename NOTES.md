@@ -30,7 +30,8 @@
 - A scan may begin with `]C1`, `]e0`, `]d2`, `]Q3` or `]J1`. Any other such prefix is rejected.
 - One spare separator is allowed before the first field and after any field. Two in a row aren't.
 - A position counts the prefix and separators. It points at a wrong character, check digit or date,
-  and otherwise at the field's identifier.
+  and otherwise at the field's identifier. A wrong size is reported before a wrong character, unless
+  that character isn't ASCII.
 - A scan is rejected for its first faulty field. Conflicts between fields are looked for after that.
 - Fields are shown in the order scanned, and an exact repeat is shown once. Two weights of one kind
   and unit have to have the same decimal places too, so 12.50 kg conflicts with 12.500 kg.

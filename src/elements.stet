@@ -80,6 +80,11 @@ pub fn read(scan: [u8], start: Size) -> Element {
     :groups(group, most) => (max(size, 1).round_up(group), group * most)
   }
 
+  // A size in bytes says nothing about a field that isn't ASCII.
+  if not shortest <= size <= longest and rest[..size].find_where(byte => byte >= 0x80) is some(at) {
+    fail Rejection { at: data_start + at, problem: :bad_character(identifier, rest[at]) }
+  }
+
   if size > longest {
     fail Rejection { at: start, problem: :too_long(identifier, size, longest) }
   }
