@@ -6,7 +6,19 @@
   and 422, 424, 426 and 7006 aren't there. We follow GS1: such a field runs to a separator or the
   end of the scan, and is rejected if that makes it too long.
 - **Should a scan with no product number or no weight be rejected?** We accept it and show what it
-  has, since a label may spread its fields over several barcodes. Scans are never joined.
+  has, since a label may spread its fields over several barcodes. Scans are never joined. But then a
+  case's plain 14-digit barcode can pass for a field, as `10614141000415` does for a lot, and a lot
+  can swallow the weight unnoticed if the scanner drops the separator. Requiring both would catch
+  these, and some scans that have lost a digit.
+- **Should weights that contradict each other be rejected?** We accept a net weight of both 10.00 kg
+  and 99.00 lb, a net weight above the gross, and a weight of zero. Comparing units would need a
+  tolerance for rounding. Yet we reject 12.50 kg with 12.500 kg, which are equal.
+- **Should a carriage return alone end a scan?** Many scanners send one. A terminal turns it into a
+  line break, but in a file or a pipe we take only LF or CR LF, so such scans run together and are
+  rejected as one.
+- **Should an empty argument, or a last line with no line break, be rejected?** We skip the first, so
+  `meatlabel ""` exits with 0. We decode the second, though a file that was cut short may end in
+  part of a lot.
 
 ## Rules that must always hold
 1. A weight is shown exactly as the label gives it, with the decimal point where the identifier's
@@ -17,14 +29,14 @@
    a new field, and no part of a scan is skipped.
 4. A product number with a wrong check digit is never accepted.
 5. A scan with an unknown identifier, a short field or any other fault is rejected with the fault's
-   position, and none of its fields are shown.
+   position, and none of its fields are shown. Some damage leaves a valid scan (see README.md).
 6. A date that isn't on the calendar is never shown.
 7. A scan that gives two different answers for one field, such as two net weights in kilograms, is
    never accepted.
 8. No scan is taken after one whose report couldn't be written, and the exit code shows the loss.
 
 ## Other rules that a user would notice
-- A scan's number is its line in the input, or its place among the arguments. An empty line is
+- A scan's number is its line in the input, or its place among the arguments. An empty one is
   skipped. Spaces aren't trimmed, since GS1 allows them in no field.
 - A byte-order mark at the start of the input is dropped, and positions don't count it.
 - A scan may begin with `]C1`, `]e0`, `]d2`, `]Q3` or `]J1`. Any other such prefix is rejected.

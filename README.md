@@ -19,12 +19,17 @@ on each line, until Ctrl-D. You can also pipe scans in, or give them as argument
 A rejected scan shows no fields, and the later ones are still decoded. Its message goes to standard
 error, and the position counts from 1. The exit code is 0 if every scan was decoded, 1 if any was
 rejected, and 2 for a wrong option or input that can't be read. If a report can't be written, as on
-a full disk, the run stops there with 3 and names that scan. A closed pipe stops it quietly with 141.
+a full disk, the run stops there with 3 and names that scan. A closed pipe stops it quietly with
+141.
 
 **The scanner has to send the group separator** (ASCII 29, which is `\035` above and Ctrl-] on a
 keyboard). Without it, a lot takes in the fields after it, and nothing can tell unless that makes
 the lot too long. If yours sends a stand-in such as `~`, pipe the scans through
 `stdbuf -oL tr '~' '\035'`.
+
+**A scan that has lost characters can still be valid.** A fixed field that's short takes digits from
+the next one, so `310201250210001234`, which lacks a zero of its 12.50 kg, reads as 125.02 kg and a
+lot. A lot that's cut short is just a shorter lot.
 
 ## Identifiers
 
@@ -47,11 +52,13 @@ which identifiers must or mustn't appear together aren't checked.
 ## What's proved
 
 [src/gs1.stet](src/gs1.stet) states the rules for reading a scan, apart from the decoder's code: the
-identifiers above, their titles, sizes and characters, the dates and the repeats. For every scan:
+identifiers above, their titles, sizes and characters, the dates and the repeats. For every scan that
+isn't empty:
 - It's accepted if it keeps those rules, and rejected if it doesn't. Any identifier that isn't listed
   is unknown. Decoding always ends, and can't crash unless memory runs out.
-- A rejected scan prints no fields, and its message gives the position of its first faulty field,
-  character, check digit or date, or else of its first conflict.
+- A rejected scan prints no fields. Its message gives the position of its first faulty field, or of
+  a wrong character, check digit or date in that field. If no field is faulty, it gives the position
+  of the first conflict.
 - An accepted scan prints exactly its report, with each field's identifier, title and value in the
   order scanned, and without repeats. If that can't be written, no later scan is taken, and the exit
   code isn't 0, 1 or 2.
@@ -60,7 +67,8 @@ And for every scan that's accepted:
 - Each field ends where GS1 says for its identifier, and the fields follow one another to the end of
   the scan. So none begins inside a lot number, and nothing is skipped but single separators and the
   scanner's prefix. Lots and serial numbers are shown exactly.
-- No field has two different values, and each is shown or repeats one that is.
+- No field has two different values, and each is shown or repeats one that is. Kilograms and pounds
+  count as different fields, and aren't compared.
 - A weight's line has the label's own digits, the decimal places that its identifier gives, and the
   right unit. Only a net weight has the title "net weight".
 - A date is on the calendar, and is shown with the year, month and day of its six digits. Its year is
