@@ -209,19 +209,23 @@ test "each identifier has its title, and takes its longest data but no more" {
 // Characters that no field may hold, of one to four bytes.
 const strays: List<Text> = [" ", "ß", "↔", "🥩"]
 
-test "a stray character in place of any of a field's own is rejected at its position" (
-  sample: Sample,
-) {
-  printed = print(sample)
-  fields = [(printed.code, printed.data)] + longest_fields.map(((code, data, _)) => (code, data))
-  after = each("", "\u{1d}21A")
-  for (code, data) in fields {
+// Puts each stray character in place of each of a valid field's own.
+fn expect_strays_are_found(code: Str, data: Str) {
+  for after in ["", "\u{1d}21A"] {
     for index in 0..data.size {
       for stray in strays {
         scan = "{code}{data[..index]}{stray}{data[index + 1..]}{after}"
-        at = code.size + index
-        expect label.decode(scan, 2027) fails rejection and rejection.at == at
+        expect label.decode(scan, 2027) fails rejection and rejection.at == code.size + index
       }
     }
   }
+}
+
+test "a stray character in a generated field is rejected at its position" (sample: Sample) {
+  field = print(sample)
+  expect_strays_are_found(field.code, field.data)
+}
+
+test "a stray character in a field that's full is rejected at its position" {
+  for (code, data, _) in longest_fields { expect_strays_are_found(code, data) }
 }
