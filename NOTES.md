@@ -1,24 +1,11 @@
 # Notes
 
 ## Open questions about the spec
-- **Does a field such as the country of origin (422) need a separator after it?** It always has
-  three digits, but GS1 lets only the identifiers in its table of predefined lengths go without one,
-  and 422, 424, 426 and 7006 aren't there. We follow GS1: such a field runs to a separator or the
-  end of the scan, and is rejected if that makes it too long.
-- **Should a scan with no product number or no weight be rejected?** We accept it and show what it
-  has, since a label may spread its fields over several barcodes. Scans are never joined. But then a
-  case's plain 14-digit barcode can pass for a field, as `10614141000415` does for a lot, and a lot
-  can swallow the weight unnoticed if the scanner drops the separator. Requiring both would catch
-  these, and some scans that have lost a digit.
 - **Should weights that contradict each other be rejected?** We accept a net weight of both 10.00 kg
-  and 99.00 lb, a net weight above the gross, and a weight of zero. Comparing units would need a
-  tolerance for rounding. Yet we reject 12.50 kg with 12.500 kg, which are equal.
+  and 99.00 lb. Comparing units would need a tolerance for rounding.
 - **Should a carriage return alone end a scan?** Many scanners send one. A terminal turns it into a
   line break, but in a file or a pipe we take only LF or CR LF, so such scans run together and are
   rejected as one.
-- **Should an empty argument, or a last line with no line break, be rejected?** We skip the first, so
-  `meatlabel ""` exits with 0. We decode the second, though a file that was cut short may end in
-  part of a lot.
 
 ## Rules that must always hold
 1. A weight is shown exactly as the label gives it, with the decimal point where the identifier's
@@ -37,10 +24,16 @@
 
 ## Other rules that a user would notice
 - A scan's number is its line in the input, or its place among the arguments. An empty one is
-  skipped. Spaces aren't trimmed, since GS1 allows them in no field.
+  skipped, so `meatlabel ""` exits with 0. Spaces aren't trimmed, since GS1 allows them in no field.
+- The last line needs no ending, so a file that was cut short may end in part of a lot.
 - A byte-order mark at the start of the input is dropped, and positions don't count it.
 - A scan may begin with `]C1`, `]e0`, `]d2`, `]Q3` or `]J1`. Any other such prefix is rejected.
 - One spare separator is allowed before the first field and after any field. Two in a row aren't.
+- 422, 424, 426 and 7006 have one size each, but aren't in GS1's table of predefined lengths. So
+  they run to a separator or the end of the scan, and are rejected if that makes them too long.
+- A scan with no product number or no weight is decoded, since a label may spread its fields over
+  several barcodes. Scans are never joined. So a case's plain 14-digit barcode can pass for a field,
+  as `10614141000415` does for a lot.
 - A position counts the prefix and separators. It points at a wrong character, check digit or date,
   and otherwise at the field's identifier. A wrong size is reported before a wrong character, unless
   that character isn't ASCII.
@@ -50,7 +43,7 @@
 - A count is shown without its leading zeros, so 12 and 0012 don't conflict. Any other repeat has to
   be written the same, so one slaughter date conflicts with a range of just that day.
 - A label may give a weight in both kilograms and pounds. Both are shown, and they aren't compared.
-- A weight of zero is accepted.
+- A weight of zero is shown, and a net weight isn't compared with a gross one.
 - The century of a date goes by this year on the computer's clock, in UTC.
 - Day 00 means that the label gives only a month, which is shown as in 2027-02. A first freeze date
   or a slaughter date has to have its day, and a range of slaughter dates can't run backward.
