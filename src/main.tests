@@ -48,6 +48,58 @@ test "each scan is answered before the next arrives" with scenarios {
   })
 }
 
+test "a carriage return alone ends a scan" with scenarios {
+  with_tool(() => {
+    scans = "0190614141000411320200456710A1\r0190614141000411320200460010A1\r"
+    expect run_command("", input: scans) == CommandResult {
+      stdout: """
+        scan 1
+          (01)   product                90614141000411
+          (3202) net weight             45.67 lb
+          (10)   lot                    A1
+
+        scan 2
+          (01)   product                90614141000411
+          (3202) net weight             46.00 lb
+          (10)   lot                    A1
+
+
+        """,
+    }
+  })
+}
+
+test "line endings may be mixed, and an empty line takes a number" with scenarios {
+  with_tool(() => {
+    expect run_command("", input: "10A\r\r10B\r\n05\n\r10C") == CommandResult {
+      exit_code: 1,
+      stdout: lot_report(1, "A") + lot_report(3, "B") + lot_report(6, "C"),
+      stderr: "scan 4 rejected at position 1: unknown identifier (05)\n",
+    }
+  })
+}
+
+test "a scan is answered at its CR, and an LF that comes later ends no other line" with scenarios {
+  with_tool(() => {
+    process = start_command("")
+    process.type_text("10A\r")
+    expect becomes_true(1s, () => process.stdout() == lot_report(1, "A"))
+    process.type_text("\n10B\r")
+    expect becomes_true(1s, () => process.stdout() == lot_report(1, "A") + lot_report(2, "B"))
+    process.close_input()
+    expect process.wait_for_exit(1s) == 0
+  })
+}
+
+test "an argument is never split" with scenarios {
+  with_tool(() => {
+    expect run_command("'10A\r10B'") == CommandResult {
+      exit_code: 1,
+      stderr: "scan 1 rejected at position 4: (10) lot can't contain byte 0x0d\n",
+    }
+  })
+}
+
 test "a wrong option exits with 2" with scenarios {
   with_tool(() => {
     expect run_command("--pounds").exit_code == 2
