@@ -6,6 +6,7 @@ import io
 import time
 import ./gs1
 import ./label
+import ./lines
 import ./report
 
 // Decodes GS1 barcode text from meat labels. With no SCAN, reads one from each line of input.
@@ -68,7 +69,27 @@ fn Session.receive(edit self, scan: [u8]) {
   }
 }
 
+// All that has been read from standard input agrees with `contents`.
+spec fn input_holds(contents: [u8]) -> Bool {
+  every io.stdin() returned input { io.holds(input.name, contents) }
+}
+
 fn Session.receive_all(edit self, arguments: [Text]) {
+  // Each line of input is received whole and in its turn, and none is left out.
+  claim before Session.receive(_, scan) {
+    every contents: List<u8> {
+      if arguments.is_empty() and input_holds(contents) {
+        lines.of(contents).get(Session.receive.calls.size) == scan
+      }
+    }
+  }
+
+  claim every contents: List<u8> {
+    if succeeds and arguments.is_empty() and input_holds(contents) {
+      Session.receive.calls.size == lines.of(contents).size
+    }
+  }
+
   for scan in arguments { @receive(scan) }
   if arguments.is_empty() { io.stdin().each_line(line => @receive(line)) }
 }

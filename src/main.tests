@@ -91,6 +91,75 @@ test "a scan is answered at its CR, and an LF that comes later ends no other lin
   })
 }
 
+table Ending | text: Str {
+  lf         | "\n"
+  cr         | "\r"
+  cr_lf      | "\r\n"
+}
+
+// A scan, and its lot if it's accepted, or else what follows "rejected at position".
+table Scan | text: Str     | lot: Str | fault: Str {
+  empty    | ""            | ""       | ""
+  valid    | "10A"         | "A"      | ""
+  longer   | "]C110L3102A" | "L3102A" | ""
+  short    | "5"           | ""       | "1: the identifier is incomplete"
+  unknown  | "05"          | ""       | "1: unknown identifier (05)"
+  spaced   | "10AB CD"     | ""       | "5: (10) lot can't contain a space"
+  marked   | "10A\u{feff}" | ""       | "4: (10) lot can't contain a character that isn't ASCII"
+}
+
+// What the clerk should have been told after these scans.
+fn answers_to(scans: [Scan]) -> CommandResult {
+  var answers = CommandResult {}
+  for index, scan in scans {
+    if not scan.lot.is_empty() { answers.stdout.add(lot_report(index + 1, scan.lot)) }
+    if not scan.fault.is_empty() {
+      answers.stderr.add("scan {index + 1} rejected at position {scan.fault}\n")
+      answers.exit_code = 1
+    }
+  }
+
+  answers
+}
+
+// How many bytes arrive together.
+type PieceSize = Int where 1 <= it <= 16
+
+test "each line is answered as soon as it ends, however the input is cut up" (
+  has_mark: Bool,
+  ended: List<(Scan, Ending)>,
+  last: Scan,
+  piece_size: PieceSize,
+) with scenarios {
+  var input = if has_mark { "\u{feff}" } else { "" }, scans = List<Scan>(), ends = List<Int>()
+  for (scan, ending) in ended {
+    // An empty line's LF would be part of the ending before it.
+    if scan is :empty and ending is :lf and input.ends_with("\r") { continue }
+
+    scans.push(scan)
+    ends.push(input.size + scan.text.size)
+    input.add(scan.text + ending.text)
+  }
+
+  input.add(last.text)
+  with_tool(() => {
+    process = start_command("")
+    var sent = 0
+    for piece in input.bytes.chunks(piece_size) {
+      process.type_bytes(piece)
+      sent += piece.size
+      _ = tasks.sleep(1s)
+      due = answers_to(scans[..ends.count(end => end < sent)])
+      expect process.stdout() == due.stdout and process.stderr() == due.stderr
+    }
+
+    process.close_input()
+    expected = answers_to(scans + [last])
+    expect process.wait_for_exit(1s) == expected.exit_code
+    expect process.stdout() == expected.stdout and process.stderr() == expected.stderr
+  })
+}
+
 test "an argument is never split" with scenarios {
   with_tool(() => {
     expect run_command("'10A\r10B'") == CommandResult {
