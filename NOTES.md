@@ -3,9 +3,6 @@
 ## Open questions about the spec
 - **Should weights that contradict each other be rejected?** We accept a net weight of both 10.00 kg
   and 99.00 lb. Comparing units would need a tolerance for rounding.
-- **Should a carriage return alone end a scan?** Many scanners send one. A terminal turns it into a
-  line break, but in a file or a pipe we take only LF or CR LF, so such scans run together and are
-  rejected as one.
 
 ## Rules that must always hold
 1. A weight is shown exactly as the label gives it, with the decimal point where the identifier's
@@ -21,10 +18,15 @@
 7. A scan that gives two different answers for one field, such as two net weights in kilograms, is
    never accepted.
 8. No scan is taken after one whose report couldn't be written, and the exit code shows the loss.
+9. Every scan that isn't empty gets exactly one answer, for its whole text and under its own number,
+   whichever line ending it has. Only a failed read or write stops that.
 
 ## Other rules that a user would notice
 - A scan's number is its line in the input, or its place among the arguments. An empty one is
   skipped, so `meatlabel ""` exits with 0. Spaces aren't trimmed, since GS1 allows them in no field.
+- A line ends at LF, at CR, or at CR LF, which is one ending even if its bytes arrive apart. They may
+  be mixed. A scan is answered as soon as its ending begins.
+- An argument is never split, so a CR or an LF in one is rejected.
 - The last line needs no ending, so a file that was cut short may end in part of a lot.
 - A byte-order mark at the start of the input is dropped, and positions don't count it.
 - A scan may begin with `]C1`, `]e0`, `]d2`, `]Q3` or `]J1`. Any other such prefix is rejected.

@@ -3,7 +3,8 @@
 Decodes the GS1 barcode text on a case of meat into its product number, weight, dates and lot.
 
 Build it with `stet release -o out/meatlabel`. Then run `out/meatlabel` and scan labels into it, one
-on each line, until Ctrl-D. You can also pipe scans in, or give them as arguments.
+on each line, until Ctrl-D. You can also pipe scans in, or give them as arguments. A line may end
+with LF, CR or CR LF.
 
     $ printf '019061414100041132020045671327010410L3102A\03521000127\n' | out/meatlabel
     scan 1
@@ -25,7 +26,7 @@ a full disk, the run stops there with 3 and names that scan. A closed pipe stops
 **The scanner has to send the group separator** (ASCII 29, which is `\035` above and Ctrl-] on a
 keyboard). Without it, a lot takes in the fields after it, and nothing can tell unless that makes
 the lot too long. If yours sends a stand-in such as `~`, pipe the scans through
-`stdbuf -oL tr '~' '\035'`.
+`stdbuf -o0 tr '~' '\035'`.
 
 **A scan that has lost characters can still be valid.** A fixed field that's short takes digits from
 the next one, so `310201250210001234`, which lacks a zero of its 12.50 kg, reads as 125.02 kg and a

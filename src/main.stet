@@ -3,6 +3,7 @@
 // Decodes each scan on the command line, or else each line of standard input.
 import cli
 import io
+import system
 import time
 import ./gs1
 import ./label
@@ -91,7 +92,21 @@ fn Session.receive_all(edit self, arguments: [Text]) {
   }
 
   for scan in arguments { @receive(scan) }
-  if arguments.is_empty() { io.stdin().each_line(line => @receive(line)) }
+  if not arguments.is_empty() { return }
+
+  var input = lines.Lines.from_stdin()
+  while input.next() is some(line) {
+    invariant input.input.end == system.no_limit
+    invariant any io.stdin() returned opened { opened.name == input.input.name }
+    invariant every contents: List<u8> {
+      if input_holds(contents) {
+        Session.receive.calls.size <= lines.of(contents).size
+          and lines.of(contents)[Session.receive.calls.size..] == input.remaining(contents)
+      }
+    }
+
+    @receive(line)
+  }
 }
 
 fn main() -> u8 {

@@ -160,6 +160,15 @@ test "each line is answered as soon as it ends, however the input is cut up" (
   })
 }
 
+test "only a whole byte-order mark is dropped, and only at the start" with scenarios {
+  with_tool(() => {
+    expect run_command("", input: "\u{feff}") == CommandResult {}
+    reason = "rejected at position 1: expected the digits of an identifier\n"
+    expect run_command("", input: concat([[0xef, 0xbb], "10A\r\u{feff}10B"]))
+      == CommandResult { exit_code: 1, stderr: "scan 1 {reason}scan 2 {reason}" }
+  })
+}
+
 test "an argument is never split" with scenarios {
   with_tool(() => {
     expect run_command("'10A\r10B'") == CommandResult {

@@ -6,6 +6,17 @@ set -eu
 yes 0109506000134352320200456710A17 | head -n 500000 | "$PROGRAM" > out
 [ "$(grep -c 'net weight  *45\.67 lb$' out)" = 500000 ]
 
+# As many from a scanner that ends each with CR, and from one that sends CR LF. Those lines have an
+# odd size, so reads split some of their endings, and a line too many would change the last number.
+cr=$(printf '\r')
+yes "10AB$cr" | head -n 500000 | tr -d '\n' > cr
+yes "10A$cr" | head -n 500000 > cr_lf
+for scans in cr cr_lf; do
+  "$PROGRAM" < $scans > out
+  [ "$(grep -c '^scan' out)" = 500000 ]
+  [ "$(grep '^scan' out | tail -n 1)" = 'scan 500000' ]
+done
+
 # One scan of a million fields with no separator. This takes minutes if each field looks through
 # the rest of the scan.
 yes 3102001250 | head -n 1000000 | tr -d '\n' > long
