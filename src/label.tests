@@ -67,6 +67,27 @@ test "a label may give its net and gross weights in both units" {
     == "(3102)10.00 kg (3202)22.05 lb (3302)10.50 kg (3402)23.15 lb"
 }
 
+test "kilograms that contradict pounds are rejected at the later field" {
+  expect decoded("019061414100041131020010003202001000")
+    == "position 27: (3202) net weight differs from the one at position 17"
+  expect decoded("33020010003402001000")
+    == "position 11: (3402) gross weight differs from the one at position 1"
+}
+
+test "10.00 kg agrees with 21.80 lb up to 22.29 lb" {
+  expect decoded("31020010003202002229") == "(3102)10.00 kg (3202)22.29 lb"
+  expect decoded("32020021803102001000") == "(3202)21.80 lb (3102)10.00 kg"
+  expect decoded("31020010003202002230")
+    == "position 11: (3202) net weight differs from the one at position 1"
+  expect decoded("32020021793102001000")
+    == "position 11: (3102) net weight differs from the one at position 1"
+}
+
+test "a net weight isn't compared with a gross one" {
+  expect decoded("31020010003402001000") == "(3102)10.00 kg (3402)10.00 lb"
+  expect decoded("32020099003302001000") == "(3202)99.00 lb (3302)10.00 kg"
+}
+
 test "each processor in the chain is a field of its own" {
   expect decoded("7031276A|7032250B") == "(7031)A (country 276) (7032)B (country 250)"
 }
