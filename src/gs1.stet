@@ -320,15 +320,74 @@ pub spec fn agree(a: Field, b: Field) -> Bool {
   }
 }
 
+// The first identifier gives kilograms and the second pounds, and both are net or both are gross.
+spec fn are_counterparts(kilograms: Int, pounds: Int) -> Bool {
+  (kilograms / 10, pounds / 10) is (310, 320) | (330, 340)
+}
+
+// A kilogram and a pound, in a unit so small that every step of either is a whole number of them.
+const kilogram = 10_000_000_000_000
+const pound = 4_535_923_700_000
+
+// What one step of a weight's last digit is worth, if `whole` is its unit.
+spec fn Field.step(self, whole: Int) -> Int {
+  match @code % 10 {
+    0 => whole
+    1 => whole / 10
+    2 => whole / 100
+    3 => whole / 1000
+    4 => whole / 10_000
+    else => whole / 100_000
+  }
+}
+
+spec fn Field.mass(self, whole: Int) -> Int { value_of_digits(@data, 10) * @step(whole) }
+
+// They differ by more than 1% of the kilogram weight, plus one step of each one's last digit.
+spec fn are_too_far_apart(kilograms: Field, pounds: Field) -> Bool {
+  difference = kilograms.mass(kilogram) - pounds.mass(pound)
+  allowed = kilograms.mass(kilogram) / 100 + kilograms.step(kilogram) + pounds.step(pound)
+  difference > allowed or -difference > allowed
+}
+
+// They give one weight in kilograms and in pounds, in either order, and can't both be right.
+pub spec fn contradict(a: Field, b: Field) -> Bool {
+  (are_counterparts(a.code, b.code) and are_too_far_apart(a, b))
+    or (are_counterparts(b.code, a.code) and are_too_far_apart(b, a))
+}
+
+// Pounds never pass for kilograms. With the same decimal places, the pounds have to be over twice
+// the kilograms and under two and a half times, unless there are so few digits that rounding
+// counts.
+pub proof fn units_are_never_mixed_up(kilograms: Field, pounds: Field) {
+  require kilograms.code is 3100..=3105 | 3300..=3305, pounds.code == kilograms.code + 100
+
+  spec in_kilograms = value_of_digits(kilograms.data, 10)
+  spec in_pounds = value_of_digits(pounds.data, 10)
+  claim if in_kilograms >= 20 and not contradict(kilograms, pounds) {
+    2 * in_kilograms < in_pounds and 2 * in_pounds < 5 * in_kilograms
+  }
+}
+
+// An honest label isn't turned away: one true mass may be rounded up or down in each unit.
+pub proof fn rounding_is_never_a_conflict(kilograms: Field, pounds: Field, truth: Int) {
+  require kilograms.code is 3100..=3105 | 3300..=3305, pounds.code is 3200..=3205 | 3400..=3405
+  require value_of_digits(kilograms.data, 10) >= 0
+  require -kilograms.step(kilogram) < kilograms.mass(kilogram) - truth < kilograms.step(kilogram)
+  require -pounds.step(pound) < pounds.mass(pound) - truth < pounds.step(pound)
+  claim not contradict(kilograms, pounds)
+}
+
 // Whether the field at `index` has an earlier rival.
 pub spec fn is_repeat(fields: [Field], index: Int) -> Bool {
   index < fields.size and any i in 0..index { are_rivals(fields[i].code, fields[index].code) }
 }
 
-// Whether it has an earlier rival that gives another answer.
+// Whether it has an earlier rival that gives another answer, or contradicts an earlier weight.
 pub spec fn is_conflict(fields: [Field], index: Int) -> Bool {
   index < fields.size and any i in 0..index {
-    are_rivals(fields[i].code, fields[index].code) and not agree(fields[i], fields[index])
+    (are_rivals(fields[i].code, fields[index].code) and not agree(fields[i], fields[index]))
+      or contradict(fields[i], fields[index])
   }
 }
 

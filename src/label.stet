@@ -76,6 +76,13 @@ pub fn decode(scan: [u8], this_year: Year) -> List<Field> {
     }
   }
 
+  // A scan whose kilograms and pounds conflict is never accepted.
+  claim if succeeds {
+    gs1.all_fields(scan, this_year) returns all and every a in all {
+      every b in all { not gs1.contradict(a, b) }
+    }
+  }
+
   fields = read_fields(scan, this_year)
   proof fields_adjoin(scan, gs1.first_start(scan), this_year)
   proof values_compare_as_data(scan, this_year, fields)

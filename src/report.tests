@@ -1,5 +1,6 @@
 // Builds valid scans from generated fields, as a label printer would, and compares the whole report
 // with what was printed. Nothing here reads the program's table of identifiers.
+import arrays
 import ./identifiers
 import ./label
 import ./rejection { Rejection }
@@ -86,26 +87,95 @@ fn print(sample: Sample) -> Printed {
   }
 }
 
-// Returns a scan and its report. Each Bool asks for a separator after a field that needs none.
+// Whether two fields give the same weight in kilograms and then in pounds, and are too far apart.
+// Each amount is in kilograms, multiplied by both fields' denominators and by 100,000,000.
+fn is_contradiction(kilograms: Printed, pounds: Printed) -> Bool {
+  prefixes = "{kilograms.code.first_bytes(3)} {pounds.code.first_bytes(3)}"
+  if prefixes is not ("310 320" | "330 340") { return false }
+
+  kilogram_step = i128(100_000_000) * 10.pow(number(pounds.code) % 10)
+  pound_step = i128(45_359_237) * 10.pow(number(kilograms.code) % 10)
+  mass = kilogram_step * number(kilograms.data)
+  (mass - pound_step * number(pounds.data)).abs() > mass / 100 + kilogram_step + pound_step
+}
+
+fn number(digits: Str) -> Int { digits.to_int() else panic("a weight is all digits") }
+
+// Returns a scan, and its report or else its rejection. Each Bool asks for a separator after a
+// field that needs none.
 fn print_label(samples: [(Sample, Bool)]) -> (Text, Text) {
   var scan = "", expected = "scan 1\n", seen = Set<Text>(), owes_separator = false
+  var earlier = List<(Printed, Int)>(), conflicts = List<Text>()
   for (sample, has_spare) in samples {
     field = print(sample)
     if not seen.add("{field.code.first_bytes(3)}") { continue }
 
     if owes_separator { scan.add("\u{1d}") }
+    position = scan.size + 1
+    for (other, other_position) in earlier {
+      if is_contradiction(field, other) or is_contradiction(other, field) {
+        name = "({field.code}) {field.title}"
+        conflicts.push(
+          "position {position}: {name} differs from the one at position {other_position}"
+        )
+      }
+    }
+
+    earlier.push((field, position))
     scan.add(field.code + field.data + if has_spare { "\u{1d}" } else { "" })
     owes_separator = field.needs_separator and not has_spare
     code = "({field.code})"
     expected.add("  {code.pad_end(6)} {field.title.pad_end(22)} {field.shown}\n")
   }
 
-  (scan, expected)
+  (scan, conflicts.first() else expected)
 }
 
-test "a printed label reads back" (first: (Sample, Bool), more: List<(Sample, Bool)>) {
-  (scan, expected) = print_label([first] + more)
-  expect render(1, label.decode(scan, 2027)) == expected
+fn expect_reads_back(samples: [(Sample, Bool)]) {
+  (scan, expected) = print_label(samples)
+  answer = render(1, label.decode(scan, 2027)) catch rejection { rejection.message() }
+  expect answer == expected
+}
+
+test "a printed label reads back, unless its weights conflict" (
+  first: (Sample, Bool),
+  more: List<(Sample, Bool)>,
+) {
+  expect_reads_back([first] + more)
+}
+
+fn weight_sample(kind: WeightKind, places: Places, amount: Int) -> (Sample, Bool) {
+  digits: [Digit; 6] = arrays.map([100_000, 10_000, 1000, 100, 10, 1], worth => amount / worth % 10)
+  (:weight(kind, places, digits), false)
+}
+
+type Amount = Int where 0 <= it <= 999_999
+
+// Generated labels seldom have weights that nearly agree.
+test "pounds near either limit of a weight in kilograms are judged exactly" (
+  amount: Amount,
+  is_gross: Bool,
+) {
+  (in_kilograms, in_pounds): (WeightKind, WeightKind) = if is_gross {
+    (:gross_kg, :gross_lb)
+  } else {
+    (:net_kg, :net_lb)
+  }
+
+  for kilogram_places in 0..=5 {
+    for pound_places in 0..=5 {
+      kilograms = weight_sample(in_kilograms, kilogram_places, amount)
+      for edge in [F64(amount) * 0.99 - 1.0, F64(amount) * 1.01 + 1.0] {
+        steps = edge / 0.45359237 * 10.0.powi(pound_places - kilogram_places)
+        middle = steps.to_int_clamped(3, 999_996)
+        for near in middle - 3..=middle + 3 {
+          pounds = weight_sample(in_pounds, pound_places, near)
+          expect_reads_back([kilograms, pounds])
+          expect_reads_back([pounds, kilograms])
+        }
+      }
+    }
+  }
 }
 
 // A faulty field, how far into it the fault is, and how the message about it begins.
