@@ -1,8 +1,7 @@
 # Notes
 
 ## Open questions about the spec
-- **Should weights that contradict each other be rejected?** We accept a net weight of both 10.00 kg
-  and 99.00 lb. Comparing units would need a tolerance for rounding.
+None.
 
 ## Rules that must always hold
 1. A weight is shown exactly as the label gives it, with the decimal point where the identifier's
@@ -20,6 +19,7 @@
 8. No scan is taken after one whose report couldn't be written, and the exit code shows the loss.
 9. Every scan that isn't empty gets exactly one answer, for its whole text and under its own number,
    whichever line ending it has. Only a failed read or write stops that.
+10. A scan whose kilograms and pounds conflict is never accepted.
 
 ## Other rules that a user would notice
 - A scan's number is its line in the input, or its place among the arguments. An empty one is
@@ -44,7 +44,12 @@
   and unit have to have the same decimal places too, so 12.50 kg conflicts with 12.500 kg.
 - A count is shown without its leading zeros, so 12 and 0012 don't conflict. Any other repeat has to
   be written the same, so one slaughter date conflicts with a range of just that day.
-- A label may give a weight in both kilograms and pounds. Both are shown, and they aren't compared.
+- A label may give its net weight, or its gross, in both kilograms and pounds. A pound is 0.45359237
+  kg, and they're compared exactly. They conflict if they differ by more than the sum of 1% of the
+  kilograms and one step of each one's last digit, so 10.00 kg agrees with 21.80 lb up to 22.29 lb.
+  If they agree, both are shown as the label gives them.
+- A conflict is rejected at the later field's identifier, and the message gives the earlier one's
+  position. If a weight conflicts with one in each unit, that's the one in its own unit.
 - A weight of zero is shown, and a net weight isn't compared with a gross one.
 - The century of a date goes by this year on the computer's clock, in UTC.
 - Day 00 means that the label gives only a month, which is shown as in 2027-02. A first freeze date

@@ -53,8 +53,8 @@ which identifiers must or mustn't appear together aren't checked.
 ## What's proved
 
 [src/gs1.stet](src/gs1.stet) states the rules for reading a scan, apart from the decoder's code: the
-identifiers above, their titles, sizes and characters, the dates and the repeats. For every scan that
-isn't empty:
+identifiers above, their titles, sizes and characters, the dates, the repeats and how far
+kilograms may be from pounds. For every scan that isn't empty:
 - It's accepted if it keeps those rules, and rejected if it doesn't. Any identifier that isn't listed
   is unknown. Decoding always ends, and can't crash unless memory runs out.
 - A rejected scan prints no fields. Its message gives the position of its first faulty field, or of
@@ -68,8 +68,9 @@ And for every scan that's accepted:
 - Each field ends where GS1 says for its identifier, and the fields follow one another to the end of
   the scan. So none begins inside a lot number, and nothing is skipped but single separators and the
   scanner's prefix. Lots and serial numbers are shown exactly.
-- No field has two different values, and each is shown or repeats one that is. Kilograms and pounds
-  count as different fields, and aren't compared.
+- No field has two different values, and each is shown or repeats one that is.
+- Its net weights in kilograms and in pounds agree, to within 1% of the kilograms and one step of
+  each one's last digit. So do its gross weights. Net isn't compared with gross.
 - A weight's line has the label's own digits, the decimal places that its identifier gives, and the
   right unit. Only a net weight has the title "net weight".
 - A date is on the calendar, and is shown with the year, month and day of its six digits. Its year is

@@ -6,6 +6,7 @@ import ./elements { Element }
 import ./gs1
 import ./rejection { Rejection }
 import ./values { Value }
+import ./weight
 
 pub data Field { element: Element, value: Value }
 
@@ -86,6 +87,7 @@ pub fn decode(scan: [u8], this_year: Year) -> List<Field> {
   fields = read_fields(scan, this_year)
   proof fields_adjoin(scan, gs1.first_start(scan), this_year)
   proof values_compare_as_data(scan, this_year, fields)
+  proof weights_compare_as_data(scan, this_year, fields)
   proof repeats_follow_the_rules(scan, this_year, fields, fields.size)
   without_repeats(fields)
 }
@@ -125,11 +127,28 @@ fn read_fields(scan: [u8], this_year: Year) -> List<Field> {
 
 fn Field.subject(self) -> Int { @element.identifier.subject() }
 
-// GS1 lets a field be repeated with the same value. With another, nobody can tell which is right.
+// Whether they give one weight in kilograms and in pounds, and can't both be right.
+fn contradict(a: Field, b: Field) -> Bool {
+  (:weight(first), :weight(second)) = (a.value, b.value) else return false
+  match (a.element.identifier.kind, b.element.identifier.kind) {
+    (:net_kilograms, :net_pounds) | (:gross_kilograms, :gross_pounds) =>
+      weight.are_too_far_apart(first, second)
+    (:net_pounds, :net_kilograms) | (:gross_pounds, :gross_kilograms) =>
+      weight.are_too_far_apart(second, first)
+    else => false
+  }
+}
+
+fn Field.conflict_with(self, earlier: Field) -> Rejection {
+  Rejection { at: @element.start, problem: :conflict(@element.identifier, earlier.element.start) }
+}
+
+// GS1 lets a field be repeated with the same value. With another, nobody can tell which is right,
+// and nor can they if a weight's kilograms contradict its pounds.
 fn without_repeats(fields: [Field]) -> List<Field> {
   claim succeeds == every a in fields {
     every b in fields {
-      if are_rivals(a, b) { a.value == b.value }
+      (not are_rivals(a, b) or a.value == b.value) and not contradict(a, b)
     }
   }
 
@@ -155,6 +174,7 @@ fn without_repeats(fields: [Field]) -> List<Field> {
   claim if fails rejection { whole fails fault and fault.at == rejection.at }
 
   proof rivals_share_a_subject()
+  proof repeats_contradict_alike()
   var kept = List<Field>()
   for index, field in fields {
     invariant first_of_each(fields, index) == kept
@@ -169,13 +189,14 @@ fn without_repeats(fields: [Field]) -> List<Field> {
       every j in 0..i { kept[i].subject() != kept[j].subject() }
     }
 
+    invariant every a in kept {
+      every b in kept { not contradict(a, b) }
+    }
+
     if kept.first_where(other => other.subject() == field.subject()) is some(earlier) {
-      if earlier.value != field.value {
-        fail Rejection {
-          at: field.element.start,
-          problem: :conflict(field.element.identifier, earlier.element.start),
-        }
-      }
+      if earlier.value != field.value { fail field.conflict_with(earlier) }
+    } else if kept.first_where(other => contradict(other, field)) is some(earlier) {
+      fail field.conflict_with(earlier)
     } else {
       kept.push(field)
     }

@@ -83,6 +83,26 @@ test "10.00 kg agrees with 21.80 lb up to 22.29 lb" {
     == "position 11: (3102) net weight differs from the one at position 1"
 }
 
+test "the largest and smallest weights are compared exactly" {
+  expect decoded("31004535923200999999") == "(3100)453592 kg (3200)999999 lb"
+  expect decoded("31050000003205000003") == "(3105)0.00000 kg (3205)0.00003 lb"
+  expect decoded(each("31009999993205999999", "31059999993200999999", "31050000003205000004"))
+    .starts_with("position 11: ")
+}
+
+test "the first conflict is reported, of whichever kind, and a repeat hides none" {
+  expect decoded("310200100032020022053102001000") == "(3102)10.00 kg (3202)22.05 lb"
+  expect decoded("310200100031020010003202001000")
+    == "position 21: (3202) net weight differs from the one at position 1"
+  expect decoded("3102001000320200100010A|10B").starts_with("position 11: (3202)")
+  expect decoded("10A|10B|31020010003202001000").starts_with("position 5: (10)")
+  expect decoded("3102001000320200100005") == "position 21: unknown identifier (05)"
+
+  // A weight that conflicts with both earlier ones is set against the one in its own unit.
+  expect decoded("320200220531020010003102002000")
+    == "position 21: (3102) net weight differs from the one at position 11"
+}
+
 test "a net weight isn't compared with a gross one" {
   expect decoded("31020010003402001000") == "(3102)10.00 kg (3402)10.00 lb"
   expect decoded("32020099003302001000") == "(3202)99.00 lb (3302)10.00 kg"
@@ -127,7 +147,7 @@ fn every_kind_of_field() -> List<(Text, Text, Text)> {
       11..=17 | 7006 | 7007 => ("270104", "2027-01-04")
       422..=426 => ("036", "036")
       3100 | 3300 => ("000012", "12 kg")
-      3200 | 3400 => ("000012", "12 lb")
+      3200 | 3400 => ("000026", "26 lb")
       7030..=7039 => ("036A", "A (country 036)")
       else => ("12", "12")
     }

@@ -1,4 +1,4 @@
-// A weight as a label gives it. It's never converted or rounded.
+// A weight as a label gives it. It's never shown converted or rounded.
 import decimal
 
 pub table Unit | symbol: Str {
@@ -18,4 +18,16 @@ pub fn Weight.text(self) -> Text {
     == fixed_point_text(@digits, @places) + if @unit is :pound { " lb".bytes } else { " kg".bytes }
 
   "{decimal.text(@digits, @places)} {@unit.symbol}"
+}
+
+// What one step of the last digit is worth. It's in ten-trillionths of a kilogram, to be exact.
+fn Weight.step(self) -> i128 {
+  finest = if @unit is :pound { 45_359_237 } else { 100_000_000 }  // with five decimal places
+  finest * [100_000, 10_000, 1000, 100, 10, 1][@places]
+}
+
+// Whether they differ by more than 1% of the kilograms, plus one step of each one's last digit.
+pub fn are_too_far_apart(kilograms: Weight, pounds: Weight) -> Bool {
+  mass = kilograms.step() * kilograms.digits
+  (mass - pounds.step() * pounds.digits).abs() > mass / 100 + kilograms.step() + pounds.step()
 }

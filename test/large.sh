@@ -23,6 +23,12 @@ yes 3102001250 | head -n 1000000 | tr -d '\n' > long
 timeout 40 "$PROGRAM" < long > out
 [ "$(grep -c '12\.50 kg$' out)" = 1 ]
 
+# As many again, with pounds at the very end that contradict them.
+code=0
+{ cat long; printf 3202001250; } | timeout 40 "$PROGRAM" 2> err || code=$?
+[ "$code" = 1 ]
+grep -q 'position 10000001: (3202) net weight differs from the one at position 1$' err
+
 # One lot of ten million characters.
 code=0
 { printf 10; cat long; } | "$PROGRAM" 2> err || code=$?

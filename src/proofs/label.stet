@@ -7,6 +7,23 @@ proof fn rivals_share_a_subject() {
   }
 }
 
+// So only the first of each field has to be compared with the other unit.
+proof fn repeats_contradict_alike() {
+  claim every a: Field {
+    every b: Field { contradict(a, b) == contradict(b, a) }
+  }
+
+  claim every a: Field {
+    every repeat: Field {
+      every b: Field {
+        if a.subject() == repeat.subject() and a.value == repeat.value {
+          contradict(a, b) == contradict(repeat, b)
+        }
+      }
+    }
+  }
+}
+
 // What `without_repeats` makes of the first `count` fields. It compares their values, where the
 // rules compare their data.
 spec fn first_of_each(fields: [Field], count: Int) -> [Field] fails gs1.Fault {
@@ -15,7 +32,9 @@ spec fn first_of_each(fields: [Field], count: Int) -> [Field] fails gs1.Fault {
   if not 0 < count <= fields.size { return [] }
   kept = first_of_each(fields, count - 1)
   (earlier, last) = (fields[..count - 1], fields[count - 1])
-  if any other in earlier { are_rivals(other, last) and other.value != last.value } {
+  if any other in earlier {
+    (are_rivals(other, last) and other.value != last.value) or contradict(other, last)
+  } {
     fail gs1.Fault { at: last.element.start }
   }
 
@@ -50,6 +69,15 @@ proof fn values_compare_as_data(scan: [u8], this_year: Int, fields: [Field]) {
   }
 }
 
+proof fn weights_compare_as_data(scan: [u8], this_year: Int, fields: [Field]) {
+  require every field in fields { field.value.is_read_from(field.as_scanned(scan), this_year) }
+  claim every a in fields {
+    every b in fields {
+      contradict(a, b) == gs1.contradict(a.as_scanned(scan), b.as_scanned(scan))
+    }
+  }
+}
+
 proof fn repeats_follow_the_rules(scan: [u8], this_year: Int, fields: [Field], count: Int) {
   require 0 <= count <= fields.size
   require every field in fields { field.value.is_read_from(field.as_scanned(scan), this_year) }
@@ -64,5 +92,6 @@ proof fn repeats_follow_the_rules(scan: [u8], this_year: Int, fields: [Field], c
   claim if first_of_each(fields, count) fails fault { ruled fails fault }
 
   values_compare_as_data(scan, this_year, fields)
+  weights_compare_as_data(scan, this_year, fields)
   if count > 0 { repeats_follow_the_rules(scan, this_year, fields, count - 1) }
 }
