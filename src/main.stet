@@ -8,6 +8,7 @@ import time
 import ./gs1
 import ./label
 import ./lines
+import ./rejection { Problem, Rejection }
 import ./report
 
 // Decodes GS1 barcode text from meat labels. With no SCAN, reads one from each line of input.
@@ -47,6 +48,10 @@ fn Session.receive(edit self, scan: [u8]) {
   claim if succeeds { io.printed() == [] or io.write_stdout returned _ }
   claim fails == io.write_stdout failed _
 
+  // A scan gets just one answer.
+  claim io.write_stdout.calls.size + io.print_error.calls.size
+    == if scan.is_empty() { 0 } else { 1 }
+
   claim before io.print_error(text) {
     any Clock.now() returned now {
       gs1.decode(scan, time.date(now).year) fails fault
@@ -75,27 +80,23 @@ spec fn input_holds(contents: [u8]) -> Bool {
   every io.stdin() returned input { io.holds(input.name, contents) }
 }
 
+// The scans are the arguments, or with none, the lines of the input.
+spec fn scans_in(arguments: [Text], input: [u8]) -> [[u8]] {
+  if arguments.is_empty() { lines.of(input) } else { arguments.map(argument => argument.bytes) }
+}
+
 fn Session.receive_all(edit self, arguments: [Text]) {
-  // Each line of input is received whole and in its turn, and none is left out.
-  claim before Session.receive(_, scan) {
-    every contents: List<u8> {
-      if arguments.is_empty() and input_holds(contents) {
-        lines.of(contents).get(Session.receive.calls.size) == scan
-      }
-    }
+  for index, scan in arguments {
+    invariant Session.receive.calls.size == index and @scan_number == old @scan_number + index
+
+    @receive(scan)
   }
 
-  claim every contents: List<u8> {
-    if succeeds and arguments.is_empty() and input_holds(contents) {
-      Session.receive.calls.size == lines.of(contents).size
-    }
-  }
-
-  for scan in arguments { @receive(scan) }
   if not arguments.is_empty() { return }
 
   var input = lines.Lines.from_stdin()
   while input.next() is some(line) {
+    invariant @scan_number == old @scan_number + Session.receive.calls.size
     invariant input.input.end == system.no_limit
     invariant any io.stdin() returned opened { opened.name == input.input.name }
     invariant every contents: List<u8> {
@@ -110,6 +111,40 @@ fn Session.receive_all(edit self, arguments: [Text]) {
 }
 
 fn main() -> u8 {
+  // Each scan is received whole, in its turn and under its own number.
+  claim before Session.receive(session, scan) {
+    session.scan_number == Session.receive.calls.size
+      and any cli.read<Options>(_, _, _, _, _) returned options {
+        every contents: List<u8> {
+          if input_holds(contents) {
+            scans_in(options.scans, contents).get(session.scan_number) == scan
+          }
+        }
+      }
+  }
+
+  // None is left out, unless the command line is wrong, or a read or a write fails.
+  claim cli.read failed _
+    or io.Reader.fill failed _
+    or io.write_stdout failed _
+    or any cli.read<Options>(_, _, _, _, _) returned options {
+      every contents: List<u8> {
+        if input_holds(contents) {
+          Session.receive.calls.size == scans_in(options.scans, contents).size
+        }
+      }
+    }
+
+  // Nothing else takes input, gives an answer or ends the run.
+  claim io.stdin.calls.size <= 1
+  claim never uses Stdin except [lines.Lines.from_stdin, lines.Lines.next]
+  claim never uses Stdout except [Session.receive, cli.read, cli.report]
+  claim never uses Stderr except [Session.receive]
+  claim never uses Exit except [cli.read]
+
+  // The exceptions each add 1 to a scan's number or to a position, which is checked as it runs.
+  claim never panics except [Session.receive, Rejection.message, Problem.message]
+
   // Once a report is lost, no other scan is taken, and the exit code can't hide the loss.
   claim before Session.receive(_, _) { io.write_stdout never failed _ }
   claim if io.write_stdout failed _ { result > 2 }

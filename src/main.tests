@@ -8,6 +8,13 @@ fn lot_report(scan_number: Int, lot: Str) -> Text {
   "scan {scan_number}\n  (10)   lot                    {lot}\n\n"
 }
 
+// The reports of scans in a row, whose lots are one letter each.
+fn lot_reports(first_number: Int, lots: Str) -> Text {
+  var reports = ""
+  for index, lot in lots.char_list() { reports.add(lot_report(first_number + index, "{lot}")) }
+  reports
+}
+
 test "scans come from the command line, or else from standard input" with scenarios {
   with_tool(() => {
     both = CommandResult { stdout: lot_report(1, "A") + lot_report(2, "B") }
@@ -174,6 +181,37 @@ test "an argument is never split" with scenarios {
     expect run_command("'10A\r10B'") == CommandResult {
       exit_code: 1,
       stderr: "scan 1 rejected at position 4: (10) lot can't contain byte 0x0d\n",
+    }
+  })
+}
+
+test "every argument gets an answer" with scenarios {
+  with_tool(() => {
+    reports = lot_reports(1, "ABCDEF")
+    expect run_command("10A 10B 10C 10D 10E 10F") == CommandResult { stdout: reports }
+  })
+}
+
+test "any arguments are answered as lines would be" (scans: List<Scan>) with scenarios {
+  arguments = scans.map(scan => "'{scan.text}'").join(" ")
+  with_tool(() => { expect run_command(arguments) == answers_to(scans) })
+}
+
+test "every line after a rejected one gets an answer" with scenarios {
+  with_tool(() => {
+    expect run_command("", input: "05\n10B\n10C\n10D\n10E\n10F\n10G\n") == CommandResult {
+      exit_code: 1,
+      stdout: lot_reports(2, "BCDEFG"),
+      stderr: "scan 1 rejected at position 1: unknown identifier (05)\n",
+    }
+  })
+}
+
+test "a line reaches the decoder whole" with scenarios {
+  with_tool(() => {
+    expect run_command("", input: "019061414100041110AB CD\n") == CommandResult {
+      exit_code: 1,
+      stderr: "scan 1 rejected at position 21: (10) lot can't contain a space\n",
     }
   })
 }
