@@ -20,6 +20,7 @@ None.
 9. Every scan that isn't empty gets exactly one answer, for its whole text and under its own number,
    whichever line ending it has. Only a failed read or write stops that.
 10. A scan whose kilograms and pounds conflict is never accepted.
+11. The exit code is 0 only if no scan was rejected, however many there are.
 
 ## Other rules that a user would notice
 - A scan's number is its line in the input, or its place among the arguments. An empty one is

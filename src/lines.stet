@@ -30,6 +30,7 @@ pub spec fn Lines.remaining(self, contents: [u8]) -> [[u8]] {
 }
 
 pub fn Lines.from_stdin() -> Lines {
+  claim fails == io.Reader.fill failed _
   claim if succeeds { result.input.end == system.no_limit }
   claim if succeeds {
     any io.stdin() returned input { input.name == result.input.name }
@@ -56,6 +57,7 @@ pub fn Lines.from_stdin() -> Lines {
 // whether an LF follows a CR, so it's the next call that drops one.
 pub fn Lines.next(edit self) -> List<u8>? {
   proved require @input.end == system.no_limit
+  claim fails == io.Reader.fill failed _
   claim @input.name == old @input.name and @input.end == system.no_limit
   claim every contents: List<u8> {
     if succeeds and io.holds(@input.name, contents) {

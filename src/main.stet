@@ -47,6 +47,7 @@ fn Session.receive(edit self, scan: [u8]) {
   // It returns only once the system has taken the report. Text in a buffer could still be lost.
   claim if succeeds { io.printed() == [] or io.write_stdout returned _ }
   claim fails == io.write_stdout failed _
+  claim @has_rejected == (old @has_rejected or label.decode failed _)
 
   // A scan gets just one answer.
   claim io.write_stdout.calls.size + io.print_error.calls.size
@@ -88,6 +89,7 @@ spec fn scans_in(arguments: [Text], input: [u8]) -> [[u8]] {
 fn Session.receive_all(edit self, arguments: [Text]) {
   for index, scan in arguments {
     invariant Session.receive.calls.size == index and @scan_number == old @scan_number + index
+    invariant @has_rejected == (old @has_rejected or label.decode failed _)
 
     @receive(scan)
   }
@@ -97,6 +99,8 @@ fn Session.receive_all(edit self, arguments: [Text]) {
   var input = lines.Lines.from_stdin()
   while input.next() is some(line) {
     invariant @scan_number == old @scan_number + Session.receive.calls.size
+    invariant @has_rejected == (old @has_rejected or label.decode failed _)
+    invariant io.Reader.fill never failed _
     invariant input.input.end == system.no_limit
     invariant any io.stdin() returned opened { opened.name == input.input.name }
     invariant every contents: List<u8> {
@@ -108,6 +112,11 @@ fn Session.receive_all(edit self, arguments: [Text]) {
 
     @receive(line)
   }
+}
+
+// The command line was wrong, or a read or a write failed.
+spec fn is_cut_short() -> Bool {
+  cli.read failed _ or io.Reader.fill failed _ or io.write_stdout failed _
 }
 
 fn main() -> u8 {
@@ -123,17 +132,14 @@ fn main() -> u8 {
       }
   }
 
-  // None is left out, unless the command line is wrong, or a read or a write fails.
-  claim cli.read failed _
-    or io.Reader.fill failed _
-    or io.write_stdout failed _
-    or any cli.read<Options>(_, _, _, _, _) returned options {
-      every contents: List<u8> {
-        if input_holds(contents) {
-          Session.receive.calls.size == scans_in(options.scans, contents).size
-        }
+  // None is left out.
+  claim is_cut_short() or any cli.read<Options>(_, _, _, _, _) returned options {
+    every contents: List<u8> {
+      if input_holds(contents) {
+        Session.receive.calls.size == scans_in(options.scans, contents).size
       }
     }
+  }
 
   // Nothing else takes input, gives an answer or ends the run.
   claim io.stdin.calls.size <= 1
@@ -144,6 +150,11 @@ fn main() -> u8 {
 
   // The exceptions each add 1 to a scan's number or to a position, which is checked as it runs.
   claim never panics except [Session.receive, Rejection.message, Problem.message]
+
+  // Any rejection shows in the exit code, and so does input that couldn't be read.
+  claim if result == 0 { label.decode never failed _ }
+  claim is_cut_short() or result == if label.decode failed _ { 1 } else { 0 }
+  claim if io.Reader.fill failed _ { result == 2 }
 
   // Once a report is lost, no other scan is taken, and the exit code can't hide the loss.
   claim before Session.receive(_, _) { io.write_stdout never failed _ }

@@ -6,6 +6,14 @@ set -eu
 yes 0109506000134352320200456710A17 | head -n 500000 | "$PROGRAM" > out
 [ "$(grep -c 'net weight  *45\.67 lb$' out)" = 500000 ]
 
+# One rejected scan among them still shows in the exit code, and the rest are all answered.
+yes 10A | head -n 250000 > half
+code=0
+{ cat half; echo 05; cat half; } | "$PROGRAM" > out 2> err || code=$?
+[ "$code" = 1 ]
+[ "$(cat err)" = 'scan 250001 rejected at position 1: unknown identifier (05)' ]
+[ "$(grep -c '^scan' out)" = 500000 ]
+
 # As many from a scanner that ends each with CR, and from one that sends CR LF. Those lines have an
 # odd size, so reads split some of their endings, and a line too many would change the last number.
 cr=$(printf '\r')
