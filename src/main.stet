@@ -3,7 +3,6 @@
 // Decodes each scan on the command line, or else each line of standard input.
 import cli
 import io
-import system
 import time
 import ./gs1
 import ./label
@@ -89,7 +88,6 @@ spec fn scans_in(arguments: [Text], input: [u8]) -> [[u8]] {
 fn Session.receive_all(edit self, arguments: [Text]) {
   for index, scan in arguments {
     invariant Session.receive.calls.size == index and @scan_number == old @scan_number + index
-    invariant @has_rejected == (old @has_rejected or label.decode failed _)
 
     @receive(scan)
   }
@@ -98,10 +96,8 @@ fn Session.receive_all(edit self, arguments: [Text]) {
 
   var input = lines.Lines.from_stdin()
   while input.next() is some(line) {
-    invariant @scan_number == old @scan_number + Session.receive.calls.size
     invariant @has_rejected == (old @has_rejected or label.decode failed _)
     invariant io.Reader.fill never failed _
-    invariant input.input.end == system.no_limit
     invariant any io.stdin() returned opened { opened.name == input.input.name }
     invariant every contents: List<u8> {
       if input_holds(contents) {
