@@ -25,8 +25,9 @@ None.
 ## Other rules that a user would notice
 - A scan's number is its line in the input, or its place among the arguments. An empty one is
   skipped, so `meatlabel ""` exits with 0. Spaces aren't trimmed, since GS1 allows them in no field.
-- A line ends at LF, at CR, or at CR LF, which is one ending even if its bytes arrive apart. They may
-  be mixed. A scan is answered as soon as its ending begins.
+- A line ends at LF, at CR, or at CR LF, which is one ending even if its bytes arrive apart. They
+  may be mixed. A scan is answered as soon as its ending begins. A terminal turns CR into LF before
+  we see it, so there a scanner's CR LF adds an empty line.
 - An argument is never split, so a CR or an LF in one is rejected.
 - The last line needs no ending, so a file that was cut short may end in part of a lot.
 - A byte-order mark at the start of the input is dropped, and positions don't count it.

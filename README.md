@@ -78,17 +78,28 @@ And for every scan that's accepted:
 - Product, container and location numbers have the right check digit, which any one wrong digit
   would break.
 
-The proofs begin where one scan's bytes are handed to the decoder, and end where the system takes
-its report. They take Stet's own library as correct, and can't tell whether src/gs1.stet matches
+And for a whole run, however many scans it has, unless the command line is wrong or a read or a
+write fails:
+- The scans are the arguments, unsplit, or with none, the lines of the input as
+  [src/lines.stet](src/lines.stet) states them, however its bytes arrive.
+- Each scan that isn't empty gets exactly one answer, for its whole text, in its turn and under its
+  own number.
+- The exit code is 1 if any scan was rejected, and 0 if none was.
+
+A failed read exits with 2, and no run that rejected a scan exits with 0.
+
+The proofs begin with the parsed command line and the bytes that are read, and end where the system
+takes a report. They take Stet's own library as correct, and can't tell whether src/gs1.stet matches
 GS1's specification.
 
 ## What's only tested
 
-Splitting the input and the arguments into scans, the exact exit code, and that messages arrive.
-Also the reason that a rejection gives after its position, including where a conflict's earlier
-field is. Generated labels, with and without a faulty field, are compared with a separate model, and
-damaged ones are tried for crashes. Outside decoding, indexes and arithmetic that aren't proved safe
-are checked at run time.
+That a scan is answered as soon as its line ends, that a run ends when its input does, the exit
+codes for a wrong option or a failed write, and that messages arrive. Also the reason that a
+rejection gives after its position, including where a conflict's earlier field is. Generated labels,
+with and without a faulty field or conflicting weights, are compared with a separate model, and
+damaged ones are tried for crashes. No proof rules out a crash while a scan is numbered or a
+rejection is worded, where adding 1 is checked for overflow at run time.
 
 The identifiers were written from knowledge of the GS1 General Specifications, with no copy to check
 against, and no real scanner was tried.
