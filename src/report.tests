@@ -1,6 +1,5 @@
 // Builds valid scans from generated fields, as a label printer would, and compares the whole report
 // with what was printed. Nothing here reads the program's table of identifiers.
-import arrays
 import ./identifiers
 import ./label
 import ./rejection { Rejection }
@@ -145,7 +144,8 @@ test "a printed label reads back, unless its weights conflict" (
 }
 
 fn weight_sample(kind: WeightKind, places: Places, amount: Int) -> (Sample, Bool) {
-  digits: [Digit; 6] = arrays.map([100_000, 10_000, 1000, 100, 10, 1], worth => amount / worth % 10)
+  var digits: [Digit; 6] = [0; 6]
+  for index in 0..6 { digits[index] = amount / 10.pow(5 - index) % 10 }
   (:weight(kind, places, digits), false)
 }
 
