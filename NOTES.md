@@ -16,11 +16,17 @@ None.
 6. A date that isn't on the calendar is never shown.
 7. A scan that gives two different answers for one field, such as two net weights in kilograms, is
    never accepted.
-8. No scan is taken after one whose report couldn't be written, and the exit code shows the loss.
+8. No scan is taken after one whose report, or `counted` line, couldn't be written, and the exit
+   code shows the loss. It shows a lost tally too.
 9. Every scan that isn't empty gets exactly one answer, for its whole text and under its own number,
    whichever line ending it has. Only a failed read or write stops that.
 10. A scan whose kilograms and pounds conflict is never accepted.
-11. The exit code is 0 only if no scan was rejected, however many there are.
+11. The exit code is 0 only if no scan was rejected, or left out of a tally, however many there are.
+12. No two counted cases have the same product and serial number.
+13. A tally's total cases, its repeats and those left out add up to the scans that aren't empty.
+14. Each counted case's weight is in exactly one lot's sum, its product's and the total, once each
+    and in its own unit. Nothing is rounded or converted, and nothing else is added.
+15. No tally is printed after a failed read or write.
 
 ## Other rules that a user would notice
 - A scan's number is its line in the input, or its place among the arguments. An empty one is
@@ -57,3 +63,13 @@ None.
 - Day 00 means that the label gives only a month, which is shown as in 2027-02. A first freeze date
   or a slaughter date has to have its day, and a range of slaughter dates can't run backward.
 - Dates aren't compared with each other or with today, so expired meat is decoded like any other.
+- A failed write is one to standard output. A message that standard error can't take, such as why a
+  scan isn't counted, is lost, and the run goes on.
+- A tally that can't be written exits with 3, or with 141 on a closed pipe. Part of it may be out.
+- A case whose net weight in the invoice's unit is zero has `zero weight`, whatever the other unit
+  says.
+- A repeat has to match in every field of the report, even one that the tally doesn't use, and in
+  each identifier. So 12.50 kg differs from 12.500 kg, but a count of 12 repeats one of 0012.
+- Only a counted case holds its serial number. A scan that differs from it is left out each time.
+- The tally's numbers have no thousands separators, as in `1000 cases`.
+- Giving `--tally` twice is a wrong option.
