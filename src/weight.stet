@@ -6,6 +6,10 @@ pub table Unit | symbol: Str {
   pound        | "lb"
 }
 
+pub fn Unit.other(self) -> Unit {
+  if self is :pound { :kilogram } else { :pound }
+}
+
 pub type Digits = Int where 0 <= it <= 999_999
 pub type Places = Int where 0 <= it <= 5
 
