@@ -72,4 +72,4 @@ None.
   each identifier. So 12.50 kg differs from 12.500 kg, but a count of 12 repeats one of 0012.
 - Only a counted case holds its serial number. A scan that differs from it is left out each time.
 - The tally's numbers have no thousands separators, as in `1000 cases`.
-- Giving `--tally` twice is a wrong option.
+- If `--tally` is given twice, the last one counts.

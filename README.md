@@ -32,6 +32,49 @@ the lot too long. If yours sends a stand-in such as `~`, pipe the scans through
 the next one, so `310201250210001234`, which lacks a zero of its 12.50 kg, reads as 125.02 kg and a
 lot. A lot that's cut short is just a shorter lot.
 
+## Tallying a delivery
+
+With `--tally kg` or `--tally lb`, whichever the invoice is in, each scan gets one line in place of
+its report. The tally follows the last scan, so end with Ctrl-D. Ctrl-C loses it.
+
+    $ out/meatlabel --tally lb < delivery
+    scan 1 counted: 90614141000411, 45.67 lb
+    scan 2 counted: 90614141000411, 46.00 lb
+    scan 3 counted: 90614141000411, 45.5 lb
+    scan 4 not counted: repeats scan 1
+    scan 5 counted: 90614141000411, 12.500 kg
+    scan 6 not counted: no product
+    scan 7 rejected at position 16: (01) product has check digit 2, but its other digits give 1
+
+    product 90614141000411: 4 cases, 137.17 lb + 12.500 kg
+      lot A1: 3 cases, 137.17 lb, best before 2027-01-20, use by 2027-02-01
+      no lot: 1 case, 12.500 kg
+    total: 4 cases, 137.17 lb + 12.500 kg
+    without serial number: 1
+    repeats: 1
+    left out: 2
+
+A case's weight is its net weight in the invoice's unit, or else in the other one. Kilograms and
+pounds are added separately, and nothing is rounded or converted. A lot's line ends with the earliest
+best before, sell by and use by dates of its counted cases. A month alone counts as its last day.
+
+A decoded scan isn't counted if one of these applies. The first that does goes to standard error.
+
+| Reason | When |
+|-|-|
+| `no product` | It has no (01). A pallet's contained product (02) isn't one. |
+| `no net weight` | It has none in either unit. |
+| `zero weight` | Its weight is zero. |
+| `repeats scan 1` | That counted case has its product and serial number (21), and the same fields and values in any order. |
+| `has the serial number of scan 1, but differs` | That counted case has its product and serial number. The earlier case stands. |
+
+`left out` is how many scans were rejected, or not counted for any reason but a repeat. The exit code
+is 1 if there were any, and otherwise 0. After a failed read or write there's no tally, and the exit
+code is as above. A tally that can't be written is a failed write too.
+
+**A case with no serial number is counted each time it's scanned.** Two cases can weigh the same, so
+it's never taken for a repeat. `without serial number` says how many counted cases that applies to.
+
 ## Identifiers
 
 | For | Identifiers |

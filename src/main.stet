@@ -1,4 +1,4 @@
-// meatlabel [SCAN...]
+// meatlabel [--tally UNIT] [SCAN...]
 //
 // Decodes each scan on the command line, or else each line of standard input.
 import cli
@@ -9,15 +9,19 @@ import ./label
 import ./lines
 import ./rejection { Problem, Rejection }
 import ./report
+import ./tally { Tally }
+import ./weight { Unit }
 
 // Decodes GS1 barcode text from meat labels. With no SCAN, reads one from each line of input.
 data Options {
   scans: List<Text>,  // a label's text, as the scanner sends it
+  tally: List<Unit>,  // add up the cases, for an invoice in this unit
 }
 
-Options is cli.Cli { scans as "SCAN" }
+// `tally` is a list so that a wrong unit is refused even if a later one takes its place.
+Options is cli.Cli { scans as "SCAN", tally as "--tally UNIT" }
 
-type Session { scan_number: Int = 0, has_rejected: Bool = false }
+type Session { scan_number: Int = 0, has_rejected: Bool = false, tally: Tally? }
 
 // A scan's report couldn't be written.
 type Unwritten { cause: io.Error }
@@ -26,8 +30,8 @@ spec fn rejected_at(scan_number: Int, position: Int) -> [u8] {
   "scan " + signed_decimal(scan_number) + " rejected at position " + signed_decimal(position) + ": "
 }
 
-// Prints the scan's fields, or why it's rejected. A blank line is skipped, but takes a number, so
-// that a scan's number is its line in the input.
+// Prints the scan's fields, or in a tally whether it's counted, or else why it's rejected. A blank
+// line is skipped, but takes a number, so that a scan's number is its line in the input.
 fn Session.receive(edit self, scan: [u8]) {
   claim @scan_number == old @scan_number + 1
   claim if scan.is_empty() { io.printed() == [] and @has_rejected == old @has_rejected }
@@ -66,13 +70,23 @@ fn Session.receive(edit self, scan: [u8]) {
   fields = label.decode(scan, this_year) catch rejection {
     io.print_error("scan {@scan_number} rejected at {rejection.message()}")
     @has_rejected = true
+    if edit @tally is some(tally) { tally.add_rejected() }
     return
   }
 
   proof report.shows_the_scan(@scan_number, scan, this_year)
-  io.write_stdout(report.render(@scan_number, fields) + "\n") catch cause {
-    fail Unwritten { cause }
+  answer = if edit @tally is some(tally) {
+    case = tally.add(@scan_number, fields) catch refusal {
+      io.print_error("scan {@scan_number} not counted: {refusal.message()}")
+      return
+    }
+
+    "scan {@scan_number} counted: {case.product}, {case.weight.text()}"
+  } else {
+    report.render(@scan_number, fields)
   }
+
+  io.write_stdout(answer + "\n") catch cause { fail Unwritten { cause } }
 }
 
 // All that has been read from standard input agrees with `contents`.
@@ -110,6 +124,8 @@ fn Session.receive_all(edit self, arguments: [Text]) {
   }
 }
 
+fn print_tally(tally: Tally) { io.write_stdout("\n" + tally.render()) }
+
 // The command line was wrong, or a read or a write failed.
 spec fn is_cut_short() -> Bool {
   cli.read failed _ or io.Reader.fill failed _ or io.write_stdout failed _
@@ -140,7 +156,7 @@ fn main() -> u8 {
   // Nothing else takes input, gives an answer or ends the run.
   claim io.stdin.calls.size <= 1
   claim never uses Stdin except [lines.Lines.from_stdin, lines.Lines.next]
-  claim never uses Stdout except [Session.receive, cli.read, cli.report]
+  claim never uses Stdout except [Session.receive, print_tally, cli.read, cli.report]
   claim never uses Stderr except [Session.receive]
   claim never uses Exit except [cli.read]
 
@@ -157,17 +173,22 @@ fn main() -> u8 {
   claim if io.write_stdout failed _ { result > 2 }
 
   options = cli.read<Options>("meatlabel") catch e { return cli.report(e) }
-  var session = Session {}
+  var session = Session { tally: options.tally.last().map(unit => Tally(unit)) }
   session.receive_all(options.scans) catch e {
     return match e {
       io.Error(cause) => io.report(2, "meatlabel: {cause}")
-      Unwritten { cause } if cause.reason is :closed => 141  // quietly, as is usual after `| head`
-      Unwritten { cause } => io.report(
-        3,
-        "meatlabel: stopped at scan {session.scan_number}, whose report couldn't be written: {cause}",
-      )
+      Unwritten { cause } =>
+        report_loss("stopped at scan {session.scan_number}, whose report", cause)
     }
   }
 
-  if session.has_rejected { 1 } else { 0 }
+  tally = session.tally else return if session.has_rejected { 1 } else { 0 }
+  print_tally(tally) catch cause { return report_loss("the tally", cause) }
+  if tally.left_out > 0 { 1 } else { 0 }
+}
+
+// Says what couldn't be written, and returns the exit code.
+fn report_loss(what: LogLine, cause: io.Error) -> u8 {
+  if cause.reason is :closed { return 141 }  // quietly, as is usual after `| head`
+  io.report(3, "meatlabel: {what} couldn't be written: {cause}")
 }

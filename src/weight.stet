@@ -1,10 +1,13 @@
 // A weight as a label gives it. It's never shown converted or rounded.
+import cli
 import decimal
 
 pub table Unit | symbol: Str {
   kilogram     | "kg"
   pound        | "lb"
 }
+
+pub Unit is cli.Cli { kilogram as "kg", pound as "lb" }
 
 pub fn Unit.other(self) -> Unit {
   if self is :pound { :kilogram } else { :pound }

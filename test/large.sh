@@ -42,3 +42,11 @@ code=0
 { printf 10; cat long; } | "$PROGRAM" 2> err || code=$?
 [ "$code" = 1 ]
 grep -q 'position 1: (10) lot is too long: it has 10,*000,*000 characters' err
+
+# A tally of a million cases, each with its own lot and serial number, and then the first again.
+{ seq 1000000; echo 1; } | awk '{ printf "0190614141000411320200456710L%s\03521%s\n", $1, $1 }' > cases
+timeout 50 "$PROGRAM" --tally lb < cases > out 2> err
+[ "$(cat err)" = 'scan 1000001 not counted: repeats scan 1' ]
+[ "$(grep -c '^  lot L[0-9]*: 1 case, 45\.67 lb$' out)" = 1000000 ]
+grep '^  lot' out | cut -d: -f1 | LC_ALL=C sort -cu
+grep -qx 'total: 1000000 cases, 45670000\.00 lb' out

@@ -56,3 +56,23 @@ done
 # A reader that has had enough ends the run, with no message.
 yes 10A | { "$PROGRAM" 2> err || echo $? > code; } | head -n 1 > out
 [ "$(cat code err)" = 141 ]
+
+# A tally stops in the same way at the first line that's lost, and doesn't try to print its sums.
+scan=01906141410004113202004567
+expect_exit 3 sh -c '"$PROGRAM" --tally lb 05 '$scan' 06 > /dev/full'
+cut -d: -f1,2 err | diff expected -
+
+# There's no tally of input that can't be read.
+expect_exit 2 "$PROGRAM" --tally lb < .
+[ ! -s out ]
+
+# A tally that's lost is a failed write, which a scan that was left out doesn't hide.
+expect_exit 3 sh -c '"$PROGRAM" --tally lb 10A > /dev/full'
+expect_text err "meatlabel: the tally couldn't be written: "
+
+# This reader takes every counted line, and leaves during a tally that's too long for the pipe.
+rm code
+seq 100000 | sed "s/^/${scan}10/" > scans
+{ "$PROGRAM" --tally lb < scans 2> err || echo $? > code; } | head -n 100002 > out
+[ "$(cat code err)" = 141 ]
+expect_text out 'product 90614141000411: 100000 cases, 4567000.00 lb'
