@@ -4,12 +4,14 @@
 import cli
 import io
 import time
+import ./cases { Case }
 import ./gs1
 import ./label
 import ./lines
 import ./rejection { Problem, Rejection }
 import ./report
 import ./tally { Tally }
+import ./values { Value }
 import ./weight { Unit }
 
 // Decodes GS1 barcode text from meat labels. With no SCAN, reads one from each line of input.
@@ -22,12 +24,42 @@ data Options {
 Options is cli.Cli { scans as "SCAN", tally as "--tally UNIT" }
 
 type Session { scan_number: Int = 0, has_rejected: Bool = false, tally: Tally? }
+  // So none of a tally's counts can overflow.
+  claim if @tally is some(tally) { tally.scans() <= @scan_number }
 
 // A scan's report couldn't be written.
 type Unwritten { cause: io.Error }
 
 spec fn rejected_at(scan_number: Int, position: Int) -> [u8] {
   "scan " + signed_decimal(scan_number) + " rejected at position " + signed_decimal(position) + ": "
+}
+
+spec fn not_counted(scan_number: Int) -> [u8] {
+  "scan " + signed_decimal(scan_number) + " not counted: "
+}
+
+spec fn counted_line(scan_number: Int, case: Case) -> [u8] {
+  weight = Value.weight(case.weight).spelling()
+  "scan " + signed_decimal(scan_number) + " counted: " + case.product.bytes + ", " + weight + "\n"
+}
+
+spec fn cases_counted() -> [Case] { Tally.add.calls.filter_map(call => call.result) }
+
+// A scan was rejected, or wasn't counted for some other reason than being a repeat.
+spec fn is_any_left_out() -> Bool {
+  label.decode failed _ or any Tally.add(_, _, _) failed refusal { refusal is not :repeats(_) }
+}
+
+// If there's a tally, it has taken in each scan that went to the decoder, and each counted case.
+spec fn has_kept_up(earlier: Tally?, later: Tally?) -> Bool {
+  if (earlier, later) is (some(was), some(now)) {
+    now.unit == was.unit
+      and now.scans() == was.scans() + label.decode.calls.size
+      and now.counted == was.counted + cases_counted()
+      and (now.left_out > 0) == (was.left_out > 0 or is_any_left_out())
+  } else {
+    earlier is none and later is none and Tally.add never called
+  }
 }
 
 // Prints the scan's fields, or in a tally whether it's counted, or else why it's rejected. A blank
@@ -39,7 +71,8 @@ fn Session.receive(edit self, scan: [u8]) {
     or any Clock.now() returned now {
       year = time.date(now).year
       if gs1.decode(scan, year) returns fields {
-        (io.write_stdout failed _
+        (@tally is not none
+            or io.write_stdout failed _
             or io.printed() == report.expected(@scan_number, fields, year) + "\n")
           and @has_rejected == old @has_rejected
       } else {
@@ -58,10 +91,26 @@ fn Session.receive(edit self, scan: [u8]) {
 
   claim before io.print_error(text) {
     any Clock.now() returned now {
-      gs1.decode(scan, time.date(now).year) fails fault
-        and text.bytes.starts_with(rejected_at(old @scan_number + 1, fault.at + 1))
+      if gs1.decode(scan, time.date(now).year) fails fault {
+        text.bytes.starts_with(rejected_at(old @scan_number + 1, fault.at + 1))
+      } else {
+        old @tally is not none and text.bytes.starts_with(not_counted(old @scan_number + 1))
+      }
     }
   }
+
+  // A tally takes each scan that isn't empty once, and the clerk is told of each case that it
+  // counts.
+  claim label.decode.calls.size == if scan.is_empty() { 0 } else { 1 }
+  claim has_kept_up(old @tally, @tally)
+  claim before Tally.add(_, number, fields) {
+    number == old @scan_number + 1
+      and any label.decode(text, _) returned decoded { text == scan and decoded == fields }
+  }
+
+  claim @tally is none
+    or io.write_stdout failed _
+    or io.printed() == cases_counted().flat_map(case => counted_line(@scan_number, case))
 
   @scan_number += 1
   if scan.is_empty() { return }
@@ -100,8 +149,13 @@ spec fn scans_in(arguments: [Text], input: [u8]) -> [[u8]] {
 }
 
 fn Session.receive_all(edit self, arguments: [Text]) {
+  claim has_kept_up(old @tally, @tally)
+  claim io.stdin.calls.size <= 1
+
   for index, scan in arguments {
     invariant Session.receive.calls.size == index and @scan_number == old @scan_number + index
+    invariant io.stdin.calls.size == 0
+    invariant has_kept_up(old @tally, @tally)
 
     @receive(scan)
   }
@@ -111,7 +165,8 @@ fn Session.receive_all(edit self, arguments: [Text]) {
   var input = lines.Lines.from_stdin()
   while input.next() is some(line) {
     invariant @has_rejected == (old @has_rejected or label.decode failed _)
-    invariant io.Reader.fill never failed _
+    invariant has_kept_up(old @tally, @tally)
+    invariant io.Reader.fill never failed _ and io.stdin.calls.size == 1
     invariant any io.stdin() returned opened { opened.name == input.input.name }
     invariant every contents: List<u8> {
       if input_holds(contents) {
@@ -124,7 +179,12 @@ fn Session.receive_all(edit self, arguments: [Text]) {
   }
 }
 
-fn print_tally(tally: Tally) { io.write_stdout("\n" + tally.render()) }
+fn print_tally(tally: Tally) {
+  claim fails == io.write_stdout failed _
+  claim if succeeds { io.printed() == "\n" + tally.render().bytes }
+
+  io.write_stdout("\n" + tally.render())
+}
 
 // The command line was wrong, or a read or a write failed.
 spec fn is_cut_short() -> Bool {
@@ -144,12 +204,35 @@ fn main() -> u8 {
       }
   }
 
-  // None is left out.
+  // None is skipped.
   claim is_cut_short() or any cli.read<Options>(_, _, _, _, _) returned options {
     every contents: List<u8> {
       if input_holds(contents) {
         Session.receive.calls.size == scans_in(options.scans, contents).size
       }
+    }
+  }
+
+  // A tally is printed just if it's asked for and nothing has failed. It comes last, and accounts
+  // for every scan.
+  claim before print_tally(tally) {
+    not is_cut_short()
+      and tally.scans() == label.decode.calls.size
+      and tally.counted == cases_counted()
+      and any cli.read<Options>(_, _, _, _, _) returned options {
+        options.tally.last() == tally.unit
+      }
+  }
+
+  claim before Session.receive(_, _) { print_tally never called }
+  claim is_cut_short() or any cli.read<Options>(_, _, _, _, _) returned options {
+    print_tally.calls.size == if options.tally.is_empty() { 0 } else { 1 }
+  }
+
+  // Without the option, each scan gets its report.
+  claim before Session.receive(session, _) {
+    any cli.read<Options>(_, _, _, _, _) returned options {
+      (session.tally is none) == options.tally.is_empty()
     }
   }
 
@@ -163,9 +246,9 @@ fn main() -> u8 {
   // The exceptions each add 1 to a scan's number or to a position, which is checked as it runs.
   claim never panics except [Session.receive, Rejection.message, Problem.message]
 
-  // Any rejection shows in the exit code, and so does input that couldn't be read.
-  claim if result == 0 { label.decode never failed _ }
-  claim is_cut_short() or result == if label.decode failed _ { 1 } else { 0 }
+  // The exit code shows any scan that's rejected or left out, and input that couldn't be read.
+  claim if result == 0 { not is_any_left_out() }
+  claim is_cut_short() or result == if is_any_left_out() { 1 } else { 0 }
   claim if io.Reader.fill failed _ { result == 2 }
 
   // Once a report is lost, no other scan is taken, and the exit code can't hide the loss.

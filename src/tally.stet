@@ -5,9 +5,28 @@ import ./label { Field }
 import ./weight { Unit }
 
 // `deadlines` has the earliest date for each of deadline_kinds.
-type Lot { amount: Amount = Amount(), deadlines: [Deadline?; 3] = [none; 3] }
+type Lot {
+  amount: Amount = Amount(),
+  deadlines: [Deadline?; 3] = [none; 3],
+  counted: ProofOnly<List<Case>> = proof_only([]),
+}
+  claim @amount.weights == @counted.map(case => case.weight)
+  claim every index in 0..3 { is_earliest(@deadlines[index], @counted, index) }
+
+spec fn is_earliest(found: Deadline?, counted: [Case], index: Int) -> Bool {
+  require 0 <= index < 3
+
+  earliest = found else return every case in counted { case.deadlines[index] is none }
+  (any case in counted { case.deadlines[index] == earliest }) and every case in counted {
+    if case.deadlines[index] is some(deadline) { earliest <= deadline }
+  }
+}
 
 fn Lot.add(edit self, case: Case) {
+  proved require @counted.size < Int.max_value()
+  claim @counted == old @counted + [case]
+
+  @counted = proof_only(@counted + [case])
   @amount.add(case.weight)
   for index, deadline in case.deadlines { @deadlines[index] = earlier(@deadlines[index], deadline) }
 }
@@ -16,9 +35,29 @@ fn earlier(a: Deadline?, b: Deadline?) -> Deadline? {
   if (a, b) is (some(first), some(second)) and second < first { b } else { a else b }
 }
 
-type Product { amount: Amount = Amount(), lots: Map<Text, Lot> = Map(), no_lot: Lot = Lot {} }
+type Product {
+  amount: Amount = Amount(),
+  lots: Map<Text, Lot> = Map(),
+  no_lot: Lot = Lot {},
+  counted: ProofOnly<List<Case>> = proof_only([]),
+}
+  claim @amount.weights == @counted.map(case => case.weight)
+
+  // Each case is in its own lot once, and in no other.
+  claim @no_lot.counted == @counted.filter(case => case.lot is none)
+  claim every name, lot in @lots {
+    lot.counted == @counted.filter(case => case.lot == name) and lot.counted.size > 0
+  }
+
+  claim every case in @counted {
+    if case.lot is some(name) { @lots.has(name) }
+  }
 
 fn Product.add(edit self, case: Case) {
+  proved require @counted.size < Int.max_value()
+  claim @counted == old @counted + [case]
+
+  @counted = proof_only(@counted + [case])
   @amount.add(case.weight)
   match case.lot {
     some(name) => @lots.get_or_insert(name, Lot {}).add(case)
@@ -30,19 +69,77 @@ fn Product.add(edit self, case: Case) {
 type Holder { scan_number: Int, fingerprint: Text }
 
 pub type Tally {
-  unit: Unit,  // the invoice's
+  pub readonly unit: Unit,  // the invoice's
   products: Map<Text, Product> = Map(),
   total: Amount = Amount(),
   holders: Map<(Text, Text), Holder> = Map(),  // by product and serial number
   without_serial: Int = 0,
-  repeats: Int = 0,
+  pub readonly repeats: Int = 0,
   pub readonly left_out: Int = 0,
+  pub readonly counted: ProofOnly<List<Case>> = proof_only([]),
 }
+  // Each case is in the total once, and in its own product once, and in no other.
+  claim @total.weights == @counted.map(case => case.weight)
+  claim every number, product in @products {
+    product.counted == @counted.filter(case => case.product == number) and product.counted.size > 0
+  }
+
+  claim every case in @counted { @products.has(case.product) }
+  claim @without_serial == @counted.count(case => case.serial is none)
+  claim @repeats >= 0 and @left_out >= 0
+
+  // No case that has a serial number is paid for twice.
+  claim every i in 0..@counted.size {
+    every j in 0..i { not share_a_serial(@counted[i], @counted[j]) }
+  }
+
+  // The serial numbers that are held are just those of the counted cases.
+  claim every case in @counted {
+    if case.serial is some(serial) {
+      @holders.get((case.product, serial)) is some(holder)
+        and holder.fingerprint == case.fingerprint
+    }
+  }
+
+  claim every key, _ in @holders {
+    any case in @counted { case.product == key.0 and case.serial == key.1 }
+  }
+
+spec fn share_a_serial(a: Case, b: Case) -> Bool {
+  a.product == b.product and a.serial is not none and a.serial == b.serial
+}
+
+// How many scans it accounts for.
+pub spec fn Tally.scans(self) -> Int { @total.count + @repeats + @left_out }
 
 pub fn Tally.new(unit: Unit) -> Tally { Tally { unit } }
 
 // Counts a decoded scan and returns its case, or takes note that it can't and fails with a Refusal.
 pub fn Tally.add(edit self, scan_number: Int, fields: [Field]) -> Case {
+  proved require @scans() < Int.max_value()
+  claim never panics
+  claim @scans() == (old self).scans() + 1 and @unit == old @unit
+  claim @counted == if succeeds { old @counted + [result] } else { old @counted }
+  claim @repeats == old @repeats + if fails :repeats(_) { 1 } else { 0 }
+  claim @left_out == old @left_out + if succeeds or fails :repeats(_) { 0 } else { 1 }
+
+  // It's refused for the first reason that applies, and counted if none does.
+  claim if Case.of(fields, @unit) fails refusal { fails refusal }
+  claim if Case.of(fields, @unit) returns case {
+    if succeeds {
+      result == case
+    } else {
+      any other in old @counted {
+        share_a_serial(case, other)
+          and if other.fingerprint == case.fingerprint {
+            fails :repeats(_)
+          } else {
+            fails :differs(_)
+          }
+      }
+    }
+  }
+
   case = @admit(fields) catch refusal {
     if refusal is :repeats(_) { @repeats += 1 } else { @left_out += 1 }
     fail refusal
@@ -53,7 +150,11 @@ pub fn Tally.add(edit self, scan_number: Int, fields: [Field]) -> Case {
 }
 
 // Takes note of a scan that couldn't be decoded.
-pub fn Tally.add_rejected(edit self) { @left_out += 1 }
+pub fn Tally.add_rejected(edit self) {
+  proved require @scans() < Int.max_value()
+
+  @left_out += 1
+}
 
 fn Tally.admit(self, fields: [Field]) -> Case {
   case = Case.of(fields, @unit)
@@ -66,6 +167,11 @@ fn Tally.admit(self, fields: [Field]) -> Case {
 }
 
 fn Tally.count(edit self, scan_number: Int, case: Case) {
+  proved require @counted.size < Int.max_value()
+  proved require every other in @counted { not share_a_serial(case, other) }
+  claim @counted == old @counted + [case]
+
+  @counted = proof_only(@counted + [case])
   @total.add(case.weight)
   @products.get_or_insert(case.product, Product {}).add(case)
   if case.serial is some(serial) {
