@@ -2,6 +2,7 @@
 import time { Date }
 import ./identifiers { Kind }
 import ./label { Field }
+import ./values { Value }
 import ./weight { Unit, Weight }
 
 // Why a decoded scan isn't counted.
@@ -44,8 +45,67 @@ pub data Case {
   fingerprint: Text,
 }
 
+// The value of the field whose identifier is from `first` to `last`.
+spec fn value_in(fields: [Field], first: Int, last: Int) -> Value? {
+  at = try fields.find_where(field => first <= field.element.identifier.code <= last)
+  fields[at].value
+}
+
+spec fn weight_in(fields: [Field], first: Int, last: Int) -> Weight? {
+  if value_in(fields, first, last) is some(:weight(weight)) { weight } else { none }
+}
+
+// The net weight in the invoice's unit if the label gives that, and otherwise in the other unit.
+spec fn weight_to_count(fields: [Field], unit: Unit) -> Weight? {
+  (kilograms, pounds) = (weight_in(fields, 3100, 3105), weight_in(fields, 3200, 3205))
+  if unit is :pound { pounds else kilograms } else { kilograms else pounds }
+}
+
+spec fn is_text_of(found: Text?, given: Value?) -> Bool {
+  value = given else return found is none
+  found is some(text) and text.bytes == value.spelling()
+}
+
+spec fn is_deadline_of(found: Deadline?, given: Value?) -> Bool {
+  match given {
+    some(:day(day)) => found == Deadline { day, is_month: false }
+    some(:month(month)) => found is some(Deadline { day, is_month: true })
+      and day.year == month.year
+      and day.month == month.month
+      and day.day == time.month_length(month.year, month.month)
+    else => found is none
+  }
+}
+
 // `unit` is the invoice's. Fails with a Refusal unless the fields give a product and its weight.
 pub fn Case.of(fields: [Field], unit: Unit) -> Case {
+  spec due = weight_to_count(fields, unit)
+  claim match (value_in(fields, 1, 1), due) {
+    (none, _) => fails :no_product
+    (_, none) => fails :no_net_weight
+    (_, some(net)) => if net.digits == 0 {
+      fails :zero_weight
+    } else {
+      succeeds and result.weight == net
+    }
+  }
+
+  claim if succeeds {
+    is_text_of(result.product, value_in(fields, 1, 1))
+      and is_text_of(result.lot, value_in(fields, 10, 10))
+      and is_text_of(result.serial, value_in(fields, 21, 21))
+      and is_deadline_of(result.deadlines[0], value_in(fields, 15, 15))
+      and is_deadline_of(result.deadlines[1], value_in(fields, 16, 16))
+      and is_deadline_of(result.deadlines[2], value_in(fields, 17, 17))
+  }
+
+  // Nobody pays for packaging, or for a weight that isn't on the label.
+  claim if succeeds {
+    any field in fields {
+      field.element.identifier.kind.title == "net weight" and field.value == :weight(result.weight)
+    }
+  }
+
   product = text_of(fields, :product) else fail Refusal.no_product
   weight =
     net_weight(fields, unit) else net_weight(fields, unit.other()) else fail Refusal.no_net_weight
@@ -62,6 +122,8 @@ pub fn Case.of(fields: [Field], unit: Unit) -> Case {
 }
 
 fn find(fields: [Field], kind: Kind) -> read Field? {
+  claim result?.value == value_in(fields, kind.first, kind.last)
+
   fields.first_where(field => field.element.identifier.kind == kind)
 }
 
@@ -73,12 +135,18 @@ fn net_weight(fields: [Field], unit: Unit) -> Weight? {
 }
 
 fn deadlines_of(fields: [Field]) -> [Deadline?; 3] {
+  claim every index in 0..3 {
+    is_deadline_of(result[index], value_in(fields, 15 + index, 15 + index))
+  }
+
   var deadlines: [Deadline?; 3] = [none; 3]
   for index, kind in deadline_kinds { deadlines[index] = deadline_of(fields, kind) }
   deadlines
 }
 
 fn deadline_of(fields: [Field], kind: Kind) -> Deadline? {
+  claim is_deadline_of(result, value_in(fields, kind.first, kind.last))
+
   match (try find(fields, kind)).value {
     :day(day) => Deadline { day, is_month: false }
     :month(month) => Deadline { day: month.last_day(), is_month: true }

@@ -181,7 +181,7 @@ fn Session.receive_all(edit self, arguments: [Text]) {
 
 fn print_tally(tally: Tally) {
   claim fails == io.write_stdout failed _
-  claim if succeeds { io.printed() == "\n" + tally.render().bytes }
+  claim if succeeds { io.printed() == "\n" + tally.expected() }
 
   io.write_stdout("\n" + tally.render())
 }

@@ -1,4 +1,5 @@
 // Adds up a delivery by product and lot, and counts no case twice.
+import time
 import ./amount { Amount }
 import ./cases { Case, Deadline, Refusal, deadline_kinds }
 import ./label { Field }
@@ -152,6 +153,7 @@ pub fn Tally.add(edit self, scan_number: Int, fields: [Field]) -> Case {
 // Takes note of a scan that couldn't be decoded.
 pub fn Tally.add_rejected(edit self) {
   proved require @scans() < Int.max_value()
+  claim @left_out == old @left_out + 1
 
   @left_out += 1
 }
@@ -181,8 +183,56 @@ fn Tally.count(edit self, scan_number: Int, case: Case) {
   }
 }
 
+// The layout of a tally.
+pub spec fn Tally.expected(self) -> [u8] {
+  @products.keys().sorted().flat_map(number => product_lines(number, @products.get(number), @unit))
+    + ("total: " + @total.spelling(@unit) + "\n")
+    + ("without serial number: " + signed_decimal(@without_serial) + "\n")
+    + ("repeats: " + signed_decimal(@repeats) + "\n")
+    + ("left out: " + signed_decimal(@left_out) + "\n")
+}
+
+spec fn product_lines(number: [u8], found: Product?, unit: Unit) -> [u8] {
+  product = found else return []
+  no_lot = if product.no_lot.counted.is_empty() {
+    []
+  } else {
+    lot_line("no lot", product.no_lot, unit)
+  }
+
+  ("product " + number + ": " + product.amount.spelling(unit) + "\n")
+    + product.lots.keys()
+      .sorted()
+      .flat_map(name => lot_line("lot " + name.bytes, product.lots.get(name), unit))
+    + no_lot
+}
+
+spec fn lot_line(title: [u8], found: Lot?, unit: Unit) -> [u8] {
+  lot = found else return []
+  "  " + title + ": " + lot.spelling(unit) + "\n"
+}
+
+spec fn Lot.spelling(self, unit: Unit) -> [u8] {
+  @amount.spelling(unit)
+    + dated(", best before ", @deadlines[0])
+    + dated(", sell by ", @deadlines[1])
+    + dated(", use by ", @deadlines[2])
+}
+
+spec fn dated(title: [u8], found: Deadline?) -> [u8] {
+  Deadline { day, is_month } = found else return []
+  title
+    + if is_month {
+      zero_padded(day.year, 4) + "-" + zero_padded(day.month, 2)
+    } else {
+      time.date_text(day)
+    }
+}
+
 // Every line ends with a line break.
 pub fn Tally.render(self) -> Text {
+  claim result == @expected()
+
   var lines = ""
   for number in @products.keys().sorted() { lines.add(@products[number].render(number, @unit)) }
   lines.add("total: {@total.text(@unit)}\n")
@@ -193,14 +243,26 @@ pub fn Tally.render(self) -> Text {
 }
 
 fn Product.render(self, number: Str, unit: Unit) -> Text {
+  claim result == product_lines(number, self, unit)
+
   var lines = "product {number}: {@amount.text(unit)}\n"
-  for name in @lots.keys().sorted() { lines.add("  lot {name}: {@lots[name].text(unit)}\n") }
+  names = @lots.keys().sorted()
+  spec heading = lines
+  for index, name in names {
+    invariant lines
+      == heading.bytes
+        + names[..index].flat_map(done => lot_line("lot " + done.bytes, @lots.get(done), unit))
+
+    lines.add("  lot {name}: {@lots[name].text(unit)}\n")
+  }
 
   if @no_lot.amount.count > 0 { lines.add("  no lot: {@no_lot.text(unit)}\n") }
   lines
 }
 
 fn Lot.text(self, unit: Unit) -> Text {
+  claim result == @spelling(unit)
+
   var text = @amount.text(unit)
   for index, kind in deadline_kinds {
     if @deadlines[index] is some(deadline) { text.add(", {kind.title} {deadline.text()}") }
