@@ -40,7 +40,7 @@ spec fn Sum.spelling(self) -> [u8] { fixed_point_text(@digits, @places) }
 // decimal.text would do, but the prover can't follow it past 64 bits.
 fn Sum.text(self) -> Text {
   proved require @digits >= 0
-  claim result == @spelling() by { cases @places }
+  claim result == @spelling()
 
   if @places == 0 { return "{@digits}" }
   one = powers_of_ten[@places]
