@@ -55,8 +55,9 @@ its report. The tally follows the last scan, so end with Ctrl-D. Ctrl-C loses it
     left out: 2
 
 A case's weight is its net weight in the invoice's unit, or else in the other one. Kilograms and
-pounds are added separately, and nothing is rounded or converted. A lot's line ends with the earliest
-best before, sell by and use by dates of its counted cases. A month alone counts as its last day.
+pounds are added separately, and nothing is rounded or converted. A lot's line ends with the
+earliest best before, sell by and use by dates of its counted cases. A month alone counts as its
+last day.
 
 A decoded scan isn't counted if one of these applies. The first that does goes to standard error.
 
@@ -68,9 +69,9 @@ A decoded scan isn't counted if one of these applies. The first that does goes t
 | `repeats scan 1` | That counted case has its product and serial number (21), and the same fields and values in any order. |
 | `has the serial number of scan 1, but differs` | That counted case has its product and serial number. The earlier case stands. |
 
-`left out` is how many scans were rejected, or not counted for any reason but a repeat. The exit code
-is 1 if there were any, and otherwise 0. After a failed read or write there's no tally, and the exit
-code is as above. A tally that can't be written is a failed write too.
+`left out` is how many scans were rejected, or not counted for any reason but a repeat. The exit
+code is 1 if there were any, and otherwise 0. After a failed read or write there's no tally, and the
+exit code is as above. A tally that can't be written is a failed write too.
 
 **A case with no serial number is counted each time it's scanned.** Two cases can weigh the same, so
 it's never taken for a repeat. `without serial number` says how many counted cases that applies to.
@@ -103,9 +104,10 @@ kilograms may be from pounds. For every scan that isn't empty:
 - A rejected scan prints no fields. Its message gives the position of its first faulty field, or of
   a wrong character, check digit or date in that field. If no field is faulty, it gives the position
   of the first conflict.
-- An accepted scan prints exactly its report, with each field's identifier, title and value in the
-  order scanned, and without repeats. If that can't be written, no later scan is taken, and the exit
-  code isn't 0, 1 or 2.
+- Without `--tally`, an accepted scan prints exactly its report, with each field's identifier, title
+  and value in the order scanned, and without repeats.
+- If its report or its `counted` line can't be written, no later scan is taken, and the exit code
+  isn't 0, 1 or 2.
 
 And for every scan that's accepted:
 - Each field ends where GS1 says for its identifier, and the fields follow one another to the end of
@@ -127,9 +129,23 @@ write fails:
   [src/lines.stet](src/lines.stet) states them, however its bytes arrive.
 - Each scan that isn't empty gets exactly one answer, for its whole text, in its turn and under its
   own number.
-- The exit code is 1 if any scan was rejected, and 0 if none was.
+- The exit code is 1 if any scan was rejected or left out of the tally, and 0 if none was.
 
-A failed read exits with 2, and no run that rejected a scan exits with 0.
+A failed read exits with 2, and no run that rejected a scan, or left one out, exits with 0.
+
+And with `--tally`:
+- A decoded scan is counted unless one of the five reasons applies. Its line gives its product, and
+  its net weight in the invoice's unit, or else in the other.
+- No two counted cases have the same product and serial number.
+- The total's cases, the repeats and those left out add up to the scans that aren't empty.
+- Each counted case is in exactly one lot's line, its product's and the total, once each. Every sum
+  is exactly that of its line's weights in one unit, with the most decimal places that any of them
+  has. No sum or count can overflow.
+- A lot's line has the earliest dates of its counted cases, and `without serial number` is how many
+  counted cases have none.
+- The tally is printed once, after the last scan, laid out as above with its products and lots in
+  ASCII order. There's none after a failed read or write, and if it can't be written, the exit code
+  isn't 0, 1 or 2.
 
 The proofs begin with the parsed command line and the bytes that are read, and end where the system
 takes a report. They take Stet's own library as correct, and can't tell whether src/gs1.stet matches
@@ -143,6 +159,10 @@ rejection gives after its position, including where a conflict's earlier field i
 with and without a faulty field or conflicting weights, are compared with a separate model, and
 damaged ones are tried for crashes. No proof rules out a crash while a scan is numbered or a
 rejection is worded, where adding 1 is checked for overflow at run time.
+
+In a tally, it's only tested whether a second scan of a serial number is a repeat or differs, which
+earlier scan is named, how the reasons are worded, and that a full date wins a tie with a month.
+Generated deliveries are compared with a separate model, and a script tallies a million cases.
 
 The identifiers were written from knowledge of the GS1 General Specifications, with no copy to check
 against, and no real scanner was tried.
