@@ -1,15 +1,19 @@
 # Notes
 
 ## Open questions about the spec
-None.
+**Should typed text such as `(10)A1(21)7` be accepted?** The ticket on typing makes spaces between
+fields optional. But a lot may contain brackets, so that's the correct text of two labels: one with
+lot `A1` and serial number `7`, and one with lot `A1(21)7`. Either reading would break rule 16, and
+the first would break rule 3. So it's rejected, and the clerk is asked for a space. If no supplier
+puts an identifier in brackets inside a lot, the owner could relax those rules to accept it.
 
 ## Rules that must always hold
 1. A weight is shown exactly as the label gives it, with the decimal point where the identifier's
    last digit puts it. Nothing is rounded.
 2. Pounds never pass for kilograms, or kilograms for pounds, and a gross weight never passes for a
    net weight.
-3. The identifier alone decides where a field ends. Digits inside a lot number are never taken for
-   a new field, and no part of a scan is skipped.
+3. In a barcode, the identifier alone decides where a field ends. Scanned or typed, digits inside a
+   lot number are never taken for a new field, and no part of a scan is skipped.
 4. A product number with a wrong check digit is never accepted.
 5. A scan with an unknown identifier, a short field or any other fault is rejected with the fault's
    position, and none of its fields are shown. Some damage leaves a valid scan (see README.md).
@@ -27,10 +31,14 @@ None.
 14. Each counted case's weight is in exactly one lot's sum, its product's and the total, once each
     and in its own unit. Nothing is rounded or converted, and nothing else is added.
 15. No tally is printed after a failed read or write.
+16. A label that's typed correctly, and accepted, shows the same fields and values as its barcode
+    would. Typed text counts as a scan in all of these rules.
+17. Only a line or an argument that begins with `(` is read as typed text. In any other, brackets
+    and spaces mark nothing.
 
 ## Other rules that a user would notice
 - A scan's number is its line in the input, or its place among the arguments. An empty one is
-  skipped, so `meatlabel ""` exits with 0. Spaces aren't trimmed, since GS1 allows them in no field.
+  skipped, so `meatlabel ""` exits with 0. Spaces aren't trimmed, so ` (10)A` isn't typed text.
 - A line ends at LF, at CR, or at CR LF, which is one ending even if its bytes arrive apart. They
   may be mixed. A scan is answered as soon as its ending begins. A terminal turns CR into LF before
   we see it, so there a scanner's CR LF adds an empty line.
@@ -73,3 +81,13 @@ None.
 - Only a counted case holds its serial number. A scan that differs from it is left out each time.
 - The tally's numbers have no thousands separators, as in `1000 cases`.
 - If `--tally` is given twice, the last one counts.
+- Typed data ends at a space or an opening bracket. In a field of text, such as a lot, a serial
+  number or a plant, a bracket only ends it if two digits follow. So `(10)A(B)` and `(10)A(1)` are
+  lots, `(10)A(05)1` has an unknown identifier, `(10)A(217` an unclosed one, and `(10) (21)7` an
+  empty lot.
+- A typed field that could be the rest of the text before it is rejected at its opening bracket.
+  That's when no space comes before it or after its identifier, and both would fit in the earlier
+  field. It's looked for last, after faulty fields and conflicts.
+- Spaces are inside a typed field's data unless `(` or the end comes next. The first is reported,
+  before any other fault in that field but an earlier character that isn't ASCII. A tab isn't a space.
+- A typed group separator counts toward its field's size, so it makes a full field too long.
