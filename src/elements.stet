@@ -1,7 +1,7 @@
 // Finds where a field begins and ends, without looking at what its data means.
 import ./gs1
 import ./identifiers { Identifier }
-import ./rejection { Rejection }
+import ./rejection { Problem, Rejection }
 
 // The ASCII group separator, which is what a scanner sends for a barcode's FNC1.
 pub const separator: u8 = 0x1d
@@ -68,32 +68,47 @@ pub fn read(scan: [u8], start: Size) -> Element {
   }
 
   (identifier, data_start) = read_identifier(scan, start)
-  length = identifier.kind.length
   rest = scan[data_start..]
 
   // A fixed field ends after its size, so only a separator within that size can cut it short.
-  reach = if length is :fixed(exact) { rest.first_items(exact) } else { rest }
-  size = reach.find_or_end(separator)
-  (shortest, longest) = match length {
+  reach = if identifier.kind.length is :fixed(exact) { rest.first_items(exact) } else { rest }
+  end = data_start + reach.find_or_end(separator)
+  element = Element { identifier, start, data_start, end }
+  element.check_size(scan)
+  element
+}
+
+// Fails unless the identifier allows this much data.
+pub fn Element.check_size(self, scan: [u8]) {
+  require @end <= scan.size
+
+  size = @end - @data_start
+  (shortest, longest) = match @identifier.kind.length {
     :fixed(exact) => (exact, exact)
     :separated(low, high) => (low, high)
     :groups(group, most) => (max(size, 1).round_up(group), group * most)
   }
 
-  // A size in bytes says nothing about a field that isn't ASCII.
-  if not shortest <= size <= longest and rest[..size].find_where(byte => byte >= 0x80) is some(at) {
-    fail Rejection { at: data_start + at, problem: :bad_character(identifier, rest[at]) }
+  if shortest <= size <= longest { return }
+
+  @check_ascii(scan)
+  problem: Problem = if size > longest {
+    :too_long(@identifier, size, longest)
+  } else {
+    :too_short(@identifier, size, shortest)
   }
 
-  if size > longest {
-    fail Rejection { at: start, problem: :too_long(identifier, size, longest) }
-  }
+  fail Rejection { at: @start, problem }
+}
 
-  if size < shortest {
-    fail Rejection { at: start, problem: :too_short(identifier, size, shortest) }
-  }
+// Sizes and positions count bytes, which only match characters in ASCII.
+pub fn Element.check_ascii(self, scan: [u8]) {
+  require @end <= scan.size
 
-  Element { identifier, start, data_start, end: data_start + size }
+  data = @data_in(scan)
+  if data.find_where(byte => byte >= 0x80) is some(at) {
+    fail Rejection { at: @data_start + at, problem: :bad_character(@identifier, data[at]) }
+  }
 }
 
 // Returns where the next element begins. GS1 asks readers to tolerate one separator after any
