@@ -6,11 +6,15 @@ import ./rejection { Problem, Rejection }
 // The ASCII group separator, which is what a scanner sends for a barcode's FNC1.
 pub const separator: u8 = 0x1d
 
-// One field's place in a scan. Its identifier is at `start..data_start`, and its data follows.
+// One field's place in a scan. Its identifier is at `start..data_start`, with its brackets and any
+// spaces if it's typed, and its data follows.
 pub data Element { identifier: Identifier, start: Size, data_start: Size, end: Size }
   where start < data_start <= end
 
 pub fn Element.data_in(self, scan: [u8]) -> [u8] { scan[@data_start..@end] }
+
+// Whether it's the text under a barcode, which typed.stet reads, and not the barcode's own.
+pub fn is_typed(scan: [u8]) -> Bool { scan.get(0) == '(' }
 
 // What a scanner may send first to name the barcode: GS1-128, GS1 DataBar, GS1 DataMatrix, GS1 QR
 // Code and GS1 DotCode.
@@ -93,7 +97,7 @@ pub fn Element.check_size(self, scan: [u8]) {
 
   @check_ascii(scan)
   problem: Problem = if size > longest {
-    :too_long(@identifier, size, longest)
+    :too_long(@identifier, size, longest, is_typed(scan))
   } else {
     :too_short(@identifier, size, shortest)
   }

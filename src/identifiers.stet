@@ -89,6 +89,22 @@ pub fn find(code: Int) -> Identifier? {
   Identifier { code, kind }
 }
 
+// Returns the identifier that's written with just these digits. So "010" isn't 10, and "1"
+// isn't 01.
+pub fn spelled(digits: [u8]) -> Identifier? {
+  if digits.size != digit_count(try digits.slice(0, 2)?.parse_digits(10)) { return none }
+  find(try digits.parse_digits(10))
+}
+
+// The most characters that its field holds, or none if they all have to be digits.
+pub fn Identifier.longest_text(self) -> Int? {
+  if @kind.content is :text | :plant and @kind.length is :separated(_, longest) {
+    longest
+  } else {
+    none
+  }
+}
+
 // Returns the identifier as a label prints it, such as "(01)".
 pub fn Identifier.text(self) -> Text { "({@code.zero_pad(2)})" }
 

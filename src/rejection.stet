@@ -9,9 +9,10 @@ pub type Problem =
   | bracketed
   | no_identifier
   | cut_identifier
+  | unclosed_identifier
   | unknown_identifier(digits: Text)
   | too_short(Identifier, size: Int, shortest: Int)
-  | too_long(Identifier, size: Int, longest: Int)
+  | too_long(Identifier, size: Int, longest: Int, is_typed: Bool)
   | not_a_digit(Identifier, found: u8)
   | bad_character(Identifier, found: u8)
   | bad_check_digit(Identifier, found: Int, expected: Int)
@@ -28,12 +29,14 @@ fn Problem.message(self) -> Text {
     :bracketed => "expected the barcode's own text, with no brackets around its identifiers"
     :no_identifier => "expected the digits of an identifier"
     :cut_identifier => "the identifier is incomplete"
+    :unclosed_identifier => "the identifier has no closing bracket"
     :unknown_identifier(digits) => "unknown identifier ({digits})"
     :too_short(identifier, size, shortest) =>
       "{name(identifier)} is too short: it has {characters(size)}, and needs {shortest}"
-    :too_long(identifier, size, longest) =>
-      "{name(identifier)} is too long: it has {characters(size)}, and holds at most {longest} "
-        + "(is a group separator missing?)"
+    :too_long(
+      identifier, size, longest, is_typed,
+    ) => "{name(identifier)} is too long: it has {characters(size)}, and holds at most {longest}"
+      + if is_typed { "" } else { " (is a group separator missing?)" }
     :not_a_digit(identifier, found) => "{name(identifier)} needs a digit, not {describe(found)}"
     :bad_character(identifier, found) => "{name(identifier)} can't contain {describe(found)}"
     :bad_check_digit(identifier, found, expected) =>

@@ -1,0 +1,57 @@
+// Finds where a field begins and ends in the text under a barcode, as the clerk types it.
+import ./elements { Element }
+import ./identifiers { Identifier }
+import ./rejection { Rejection }
+
+const digits = ascii_set("0123456789")
+
+// Reads the element whose opening bracket is at `start`.
+pub fn read(text: [u8], start: Size) -> Element {
+  require start < text.size
+
+  (identifier, after) = read_identifier(text, start)
+  data_start = skip_spaces(text, after)
+  var end = data_start
+  while not ends_data(text, end, identifier) { end += 1 }
+  element = Element { identifier, start, data_start, end }
+
+  next = skip_spaces(text, end)
+  if next < text.size and text[next] != '(' {
+    element.check_ascii(text)
+    fail Rejection { at: end, problem: :bad_character(identifier, ' ') }
+  }
+
+  element.check_size(text)
+  element
+}
+
+pub fn skip_spaces(text: [u8], at: Size) -> Size {
+  require at <= text.size
+
+  text.skip(at, " ")
+}
+
+// Returns the identifier whose opening bracket is at `start`, and the index after its closing one.
+fn read_identifier(text: [u8], start: Size) -> (Identifier, Size) {
+  require start < text.size
+
+  close = text.skip(start + 1, digits)
+  written = text[start + 1..close]
+  if written.is_empty() { fail Rejection { at: start, problem: :no_identifier } }
+  if text.get(close) != ')' { fail Rejection { at: start, problem: :unclosed_identifier } }
+
+  identifier = identifiers.spelled(written)
+    else fail Rejection { at: start, problem: :unknown_identifier(written.utf8_lossy()) }
+  (identifier, close + 1)
+}
+
+// A field of text may hold brackets, so there it takes two digits to make one an identifier's. It
+// needn't be known or closed, or else a slip in it would turn a whole field into part of a lot.
+fn ends_data(text: [u8], at: Size, identifier: Identifier) -> Bool {
+  match text.get(at) {
+    none | some(' ') => true
+    some('(') => identifier.longest_text() is none
+      or (text.get(at + 1) is some('0'..='9') and text.get(at + 2) is some('0'..='9'))
+    else => false
+  }
+}
