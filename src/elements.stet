@@ -32,7 +32,6 @@ pub fn first_start(scan: [u8]) -> Size {
     rejection.at == 0 and gs1.first_start(scan) == 0 and gs1.field_at(scan, 0) is none
   }
 
-  if scan.starts_with("(") { fail Rejection { at: 0, problem: :bracketed } }
   if not scan.starts_with("]") { return skip_separator(scan, 0) }
 
   prefix = symbology_prefixes.first_where(known => scan.starts_with(known))

@@ -1,10 +1,11 @@
-// Decodes one whole scan.
+// Decodes one whole scan, or the text that's typed in its place.
 part proofs/label
 
 import time { Year }
 import ./elements { Element }
 import ./gs1
 import ./rejection { Rejection }
+import ./typed
 import ./values { Value }
 import ./weight
 
@@ -89,7 +90,9 @@ pub fn decode(scan: [u8], this_year: Year) -> List<Field> {
   proof values_compare_as_data(scan, this_year, fields)
   proof weights_compare_as_data(scan, this_year, fields)
   proof repeats_follow_the_rules(scan, this_year, fields, fields.size)
-  without_repeats(fields)
+  shown = without_repeats(fields)
+  if elements.is_typed(scan) { check_one_reading(fields) }
+  shown
 }
 
 fn read_fields(scan: [u8], this_year: Year) -> List<Field> {
@@ -109,6 +112,7 @@ fn read_fields(scan: [u8], this_year: Year) -> List<Field> {
 
   claim if fails rejection { whole fails fault and fault.at == rejection.at }
 
+  is_typed = elements.is_typed(scan)
   var fields = List<Field>(), at = elements.first_start(scan)
   loop {
     spec rest = gs1.fields_from(scan, at, this_year)
@@ -118,10 +122,25 @@ fn read_fields(scan: [u8], this_year: Year) -> List<Field> {
     invariant if rest succeeds { whole == fields.map(field => field.as_scanned(scan)) + rest }
     invariant if rest fails fault { whole fails fault }
 
-    element = elements.read(scan, at)
+    element = if is_typed { typed.read(scan, at) } else { elements.read(scan, at) }
     fields.push(Field { element, value: values.read(scan, element, this_year) })
-    at = elements.skip_separator(scan, element.end)
+    at = if is_typed {
+      typed.skip_spaces(scan, element.end)
+    } else {
+      elements.skip_separator(scan, element.end)
+    }
+
     if at == scan.size { return fields }
+  }
+}
+
+// Typed text that two different labels could have is rejected, since either guess may be wrong.
+fn check_one_reading(fields: [Field]) {
+  for index in 1..fields.size {
+    (earlier, next) = (fields[index - 1].element, fields[index].element)
+    if typed.could_run_on(earlier, next) {
+      fail Rejection { at: next.start, problem: :ambiguous(next.identifier, earlier.identifier) }
+    }
   }
 }
 

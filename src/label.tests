@@ -41,10 +41,10 @@ test "another kind of barcode isn't read as if it were GS1's" {
     == "position 1: the scanner's prefix isn't that of a barcode with GS1 element strings"
 }
 
-test "brackets never mark a field, since a lot may contain them" {
+test "brackets never mark a field in a barcode, since a lot may contain them" {
   expect decoded("10A(3102)001250") == "(10)A(3102)001250"
-  expect decoded("(10)A(3102)001250")
-    == "position 1: expected the barcode's own text, with no brackets around its identifiers"
+  expect decoded(" (10)A") == "position 1: expected the digits of an identifier"
+  expect decoded(each("]C1(10)A", "10A|(21)7")).ends_with("expected the digits of an identifier")
 }
 
 test "a field that's repeated exactly is shown once" {
@@ -183,4 +183,35 @@ test "a character that isn't ASCII is blamed, and not the size that its bytes ma
   not_ascii = "can't contain a character that isn't ASCII"
   expect decoded("10ABCDEFGHIJKLMNOPQRSß") == "position 22: (10) lot {not_ascii}"
   expect decoded("10L3102A↔21000127456789") == "position 9: (10) lot {not_ascii}"
+}
+
+test "typed text that could be one lot or two fields is rejected" {
+  advice = "if it's a new field, type a space before it"
+  expect decoded("(10)A(3102)001250") == "position 6: (3102) could be part of (10) lot: {advice}"
+  expect decoded("(20)01 (7030) 036A(10)B (21)7")
+    == "position 19: (10) could be part of (7030) slaughterhouse: {advice}"
+  expect decoded("(10)A(10)A") == "position 6: (10) could be part of (10) lot: {advice}"
+}
+
+test "typed text needs no space where it can only be read one way" {
+  expect decoded(each("(10)A (21)7", "(10)A(21) 7")) == "(10)A (21)7"
+  expect decoded("(30)12(422)036(7007)270104(21)7") == "(30)12 (422)036 (7007)2027-01-04 (21)7"
+  expect decoded("(10)A(B) (21)(7)") == "(10)A(B) (21)(7)"
+
+  // A lot holds 20 characters.
+  expect decoded("(10)ABCDEFGHIJKLMNO(21)7").starts_with("position 20: (21) could be part of")
+  expect decoded("(10)ABCDEFGHIJKLMNO(21)77") == "(10)ABCDEFGHIJKLMNO (21)77"
+}
+
+test "a fault or a conflict in typed text is reported before a second reading" {
+  expect decoded("(10)A(17)270230") == "position 10: (17) use by 270230 isn't a date (YYMMDD)"
+  expect decoded("(10)A(05)1") == "position 6: unknown identifier (05)"
+  expect decoded("(10)A(217") == "position 6: the identifier has no closing bracket"
+  expect decoded("(10)A(21)7 (10)B") == "position 12: (10) lot differs from the one at position 1"
+}
+
+test "a group separator is a wrong character in typed text" {
+  expect decoded(each("(10)A|", "(10)A|(21)7")) == "position 6: (10) lot can't contain byte 0x1d"
+  expect decoded("(3102)00125|") == "position 12: (3102) net weight needs a digit, not byte 0x1d"
+  expect decoded("(3102)001250|(10)A").starts_with("position 1: (3102) net weight is too long")
 }

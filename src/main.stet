@@ -16,7 +16,7 @@ import ./weight { Unit }
 
 // Decodes GS1 barcode text from meat labels. With no SCAN, reads one from each line of input.
 data Options {
-  scans: List<Text>,  // a label's text, as the scanner sends it
+  scans: List<Text>,  // a label's text, as the scanner sends it, or typed as (01)... (10)...
   tally: List<Unit>,  // add up the cases, for an invoice in this unit
 }
 

@@ -491,6 +491,150 @@ test "each scan is counted or refused at once, and the tally waits for the last"
   })
 }
 
+test "a case of beef is typed, as in the README" with scenarios {
+  with_tool(() => {
+    typed = run_command("'(01)90614141000411 (3202)004567 (13)270104 (10)L3102A (21)000127'")
+    expect typed == CommandResult {
+      stdout: """
+        scan 1
+          (01)   product                90614141000411
+          (3202) net weight             45.67 lb
+          (13)   packing date           2027-01-04
+          (10)   lot                    L3102A
+          (21)   serial number          000127
+
+
+        """,
+    }
+  })
+}
+
+test "typed text may come among scans, with or without spaces" with scenarios {
+  input = "(01)90614141000411(3103)012500(30)0012(17)270200(10)17270131\n3102001250\n\n"
+    + "(10) A1  (01) 90614141000411 (10)A1 \r\n"
+  with_tool(() => {
+    expect run_command("", input: input) == CommandResult {
+      stdout: """
+        scan 1
+          (01)   product                90614141000411
+          (3103) net weight             12.500 kg
+          (30)   piece count            12
+          (17)   use by                 2027-02
+          (10)   lot                    17270131
+
+        scan 2
+          (3102) net weight             12.50 kg
+
+        scan 4
+          (10)   lot                    A1
+          (01)   product                90614141000411
+
+
+        """,
+    }
+  })
+}
+
+// What the clerk is told if every scan is rejected. Each fault begins with its position.
+fn all_rejected(faults: [Text]) -> CommandResult {
+  var stderr = ""
+  for index, fault in faults {
+    stderr.add("scan {index + 1} rejected at position {fault}\n")
+  }
+
+  CommandResult { exit_code: 1, stderr }
+}
+
+test "a typed field of the wrong size is rejected at its opening bracket" with scenarios {
+  with_tool(() => {
+    expect run_command("'(01)90614141000411(3102)01250(10)001234' '(3102)00125010A' '(3102)'")
+      == all_rejected([
+        "19: (3102) net weight is too short: it has 5 characters, and needs 6",
+        "1: (3102) net weight is too long: it has 9 characters, and holds at most 6",
+        "1: (3102) net weight is too short: it has 0 characters, and needs 6",
+      ])
+  })
+}
+
+test "a position in typed text counts brackets and spaces" with scenarios {
+  with_tool(() => {
+    expect run_command("'(3102)001250 (01) 90614141000412' '(17)270230'") == all_rejected([
+      "32: (01) product has check digit 2, but its other digits give 1",
+      "5: (17) use by 270230 isn't a date (YYMMDD)",
+    ])
+  })
+}
+
+test "a typed identifier has to be known and closed" with scenarios {
+  with_tool(() => {
+    expect run_command("'(01)90614141000411 (310)2001250' '(05)1' '(10' '()' ' (10)A'")
+      == all_rejected([
+        "20: unknown identifier (310)",
+        "1: unknown identifier (05)",
+        "1: the identifier has no closing bracket",
+        "1: expected the digits of an identifier",
+        "1: expected the digits of an identifier",
+      ])
+  })
+}
+
+test "typed data can't hold a space or a group separator" with scenarios {
+  input = "(01)90614141000411 (10)AB CD\n(3102)001 250\n(10)A\u{1d}217\n"
+  with_tool(() => {
+    expect run_command("", input: input) == all_rejected([
+      "26: (10) lot can't contain a space",
+      "10: (3102) net weight can't contain a space",
+      "6: (10) lot can't contain byte 0x1d",
+    ])
+  })
+}
+
+test "typed kilograms and pounds have to agree" with scenarios {
+  with_tool(() => {
+    expect run_command("'(3102)001000 (3202)001000' '(3102)001000(3202)002205'") == CommandResult {
+      ..all_rejected(["14: (3202) net weight differs from the one at position 1"]),
+      stdout: """
+        scan 2
+          (3102) net weight             10.00 kg
+          (3202) net weight             22.05 lb
+
+
+        """,
+    }
+  })
+}
+
+test "a case that's both scanned and typed is counted once" with scenarios {
+  scans = [
+    "019061414100041132020045671727020510A1\u{1d}211",
+    "(01)90614141000411 (3202)004567 (17)270205 (10)A1 (21)1",
+    "(01)90614141000411 (3202)004600 (17)270201 (10)A1 (21)2",
+    "019061414100041132020046001727020110A1\u{1d}212",
+  ]
+
+  with_tool(() => {
+    expect run_command("--tally lb", input: scans.join("\n") + "\n") == CommandResult {
+      stdout: """
+        scan 1 counted: 90614141000411, 45.67 lb
+        scan 3 counted: 90614141000411, 46.00 lb
+
+        product 90614141000411: 2 cases, 91.67 lb
+          lot A1: 2 cases, 91.67 lb, use by 2027-02-01
+        total: 2 cases, 91.67 lb
+        without serial number: 0
+        repeats: 2
+        left out: 0
+
+        """,
+      stderr: """
+        scan 2 not counted: repeats scan 1
+        scan 4 not counted: repeats scan 3
+
+        """,
+    }
+  })
+}
+
 // Generated deliveries have few choices for each field, so that their cases often overlap.
 table Meat | number: Str {
   beef     | "09506000134352"

@@ -6,7 +6,6 @@ pub data Rejection { at: Int, problem: Problem }
 
 pub type Problem =
   | not_gs1_barcode
-  | bracketed
   | no_identifier
   | cut_identifier
   | unclosed_identifier
@@ -19,6 +18,7 @@ pub type Problem =
   | bad_date(Identifier, digits: Text)
   | backward_range(Identifier)
   | conflict(Identifier, earlier_at: Int)
+  | ambiguous(Identifier, earlier: Identifier)
 
 // Positions count from 1.
 pub fn Rejection.message(self) -> Text { "position {@at + 1}: {@problem.message()}" }
@@ -26,7 +26,6 @@ pub fn Rejection.message(self) -> Text { "position {@at + 1}: {@problem.message(
 fn Problem.message(self) -> Text {
   match self {
     :not_gs1_barcode => "the scanner's prefix isn't that of a barcode with GS1 element strings"
-    :bracketed => "expected the barcode's own text, with no brackets around its identifiers"
     :no_identifier => "expected the digits of an identifier"
     :cut_identifier => "the identifier is incomplete"
     :unclosed_identifier => "the identifier has no closing bracket"
@@ -45,6 +44,9 @@ fn Problem.message(self) -> Text {
     :backward_range(identifier) => "{name(identifier)} has a range that ends before it begins"
     :conflict(identifier, earlier_at) =>
       "{name(identifier)} differs from the one at position {earlier_at + 1}"
+    :ambiguous(identifier, earlier) =>
+      "{identifier.text()} could be part of {name(earlier)}: if it's a new field, type a space "
+        + "before it"
   }
 }
 

@@ -25,6 +25,15 @@ pub fn read(text: [u8], start: Size) -> Element {
   element
 }
 
+// Whether `next` could just as well be the rest of `earlier`, as in (10)A(21)7, which is also how
+// the lot A(21)7 is printed. Any valid field's characters are allowed in text, and so are brackets.
+pub fn could_run_on(earlier: Element, next: Element) -> Bool {
+  longest = earlier.identifier.longest_text() else return false
+  next.start == earlier.end
+    and next.data_start == next.start + next.identifier.text().size
+    and next.end - earlier.data_start <= longest
+}
+
 pub fn skip_spaces(text: [u8], at: Size) -> Size {
   require at <= text.size
 
