@@ -170,6 +170,22 @@ test "a scan with every kind of field loses none, and a conflict at its end is s
       + "{scan.size - 8}"
 }
 
+test "typed text with every kind of field loses none" {
+  fields = every_kind_of_field()
+  text = fields.map(((code, data, _)) => "({code}){data} ").join("")
+  expect decoded(text + text) == fields.map(((code, _, shown)) => "({code}){shown}").join(" ")
+}
+
+test "a typed identifier is unknown unless it's a listed one, in full" {
+  for size in 1..=4 {
+    for number in 0..10.pow(size) {
+      digits = number.zero_pad(size)
+      is_unknown = decoded("(20)01 ({digits})1") == "position 8: unknown identifier ({digits})"
+      expect is_unknown == not is_supported(digits)
+    }
+  }
+}
+
 test "a count is the same with leading zeros, and a lot isn't" {
   expect decoded("3012|300012") == "(30)12"
   expect decoded("1012|100012") == "position 6: (10) lot differs from the one at position 1"

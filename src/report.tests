@@ -205,12 +205,8 @@ test "the first faulty field in a label is named, with its position and reason" 
   expect message.starts_with("position {valid.size + faulty.offset + 1}: {faulty.reason}")
 }
 
-test "a damaged scan is decoded, or rejected at a position within it" (
-  samples: List<(Sample, Bool)>,
-  position: u16,
-  new_byte: u8?,
-) {
-  var scan = copy print_label(samples).0.bytes
+fn expect_survives_damage(whole: Str, position: u16, new_byte: u8?) {
+  var scan = copy whole.bytes
   if not scan.is_empty() {
     index = Int(position) % scan.size
     if new_byte is some(byte) { scan[index] = byte } else { _ = scan.remove(index) }
@@ -223,6 +219,14 @@ test "a damaged scan is decoded, or rejected at a position within it" (
   }
 
   expect render(1, fields).lines().size == fields.size + 1
+}
+
+test "a damaged scan is decoded, or rejected at a position within it" (
+  samples: List<(Sample, Bool)>,
+  position: u16,
+  new_byte: u8?,
+) {
+  expect_survives_damage(print_label(samples).0, position, new_byte)
 }
 
 test "every identifier, with data of any size, is decoded or rejected without a panic" {
@@ -298,4 +302,127 @@ test "a stray character in a generated field is rejected at its position" (sampl
 
 test "a stray character in a field that's full is rejected at its position" {
   for (code, data, _) in longest_fields { expect_strays_are_found(code, data) }
+}
+
+fn answer_to(scan: Str) -> Text {
+  render(1, label.decode(scan, 2027)) catch rejection { rejection.message() }
+}
+
+// How many spaces are typed after a field's identifier, and after its data.
+type Gap = Int where 0 <= it <= 2
+data Spacing { inner: Gap, after: Gap }
+
+fn Printed.typed(self, spacing: Spacing) -> Text {
+  "({@code})" + " ".repeat(spacing.inner) + @data + " ".repeat(spacing.after)
+}
+
+// Whether the text of `next` could be the end of this field.
+fn Printed.could_hold(self, next: Str) -> Bool {
+  kind = TextKind.all.first_where(kind => kind.code == @code) else return false
+  not next.has(' ') and @data.size + next.size <= kind.longest
+}
+
+fn expect_types_back(samples: [(Sample, Spacing)]) {
+  var text = "", barcode = "", seen = Set<Text>(), previous: Printed? = none
+  var has_inner_identifier = false, doubts = List<Int>()
+  for (sample, spacing) in samples {
+    field = print(sample)
+    if not seen.add("{field.code.first_bytes(3)}") { continue }
+
+    typed = field.typed(spacing)
+    if previous is some(earlier) and not text.ends_with(" ") and earlier.could_hold(typed.trim()) {
+      doubts.push(text.size + 1)
+    }
+
+    if field.data.contains("(21") { has_inner_identifier = true }
+    text.add(typed)
+    barcode.add("{field.code}{field.data}\u{1d}")
+    previous = field
+  }
+
+  (answer, scanned) = (answer_to(text), answer_to(barcode))
+  if answer.starts_with("scan 1") { expect answer == scanned }
+
+  // An identifier inside a lot is taken for a field, which may be faulty in any way.
+  if has_inner_identifier or scanned.starts_with("position") {
+    expect answer.starts_with("position")
+  } else if doubts.first() is some(position) {
+    expect answer.starts_with("position {position}: ") and answer.contains("could be part of")
+  } else {
+    expect answer == scanned
+  }
+}
+
+test "a typed label gets its barcode's report, unless it can be read in two ways" (
+  first: (Sample, Spacing),
+  more: List<(Sample, Spacing)>,
+) {
+  expect_types_back([first] + more)
+}
+
+// Generated labels seldom have a field right after a short text.
+test "a field right after text of any size is rejected just if it would fit in it" (next: Sample) {
+  tight = Spacing { inner: 0, after: 0 }
+  for kind in TextKind.all {
+    for size in 0..kind.longest {
+      words = Sample.words(kind, :letter, List.filled(size, Piece.letter))
+      expect_types_back([(words, tight), (next, tight)])
+    }
+  }
+}
+
+// Every short lot that these pieces make, before each kind of neighbor.
+test "a typed lot with brackets is shown whole, or rejected if they look like an identifier" {
+  pieces = ["", "A", "(", ")", "2", "(21)", "(20)01"]
+  for number in 1..pieces.size.pow(4) {
+    lot = [1, 7, 49, 343].map(place => pieces[number / place % 7]).join("")
+    if lot.size > 20 { continue }  // No label has such a lot.
+
+    looks_split = ["(20", "(21", "(22"].any(opening => lot.contains(opening))
+    for after in ["", " (90)B", "(90) B"] {
+      answer = answer_to("(10){lot}{after}")
+      if looks_split {
+        expect answer.starts_with("position")
+      } else {
+        expect answer == answer_to("10{lot}" + if after == "" { "" } else { "\u{1d}90B" })
+      }
+    }
+  }
+}
+
+test "typed data of any size is accepted just if it's a whole field of a barcode" {
+  for code in 0..10_000 {
+    if identifiers.find(code) is none { continue }
+    digits = code.zero_pad(2)
+    for size in 0..=92 {
+      for filler in ["0", "1", "A"] {
+        data = filler.repeat(size)
+        scan = "{digits}{data}"
+        is_whole = (label.decode(scan, 2027)[0].element.end == scan.size) catch _ { false }
+        answer = answer_to("({digits}){data}")
+        expect if is_whole { answer == answer_to(scan) } else { answer.starts_with("position") }
+      }
+    }
+  }
+}
+
+test "a stray character in a typed field is rejected at its position" {
+  for (code, data, _) in longest_fields {
+    // A space at either end of the data would be outside it.
+    for index in 1..data.size - 1 {
+      for stray in strays + ["\u{1d}"] {
+        text = "(20)01 ({code}) {data[..index]}{stray}{data[index + 1..]} (10)A"
+        expect answer_to(text).starts_with("position {11 + code.size + index}: ")
+      }
+    }
+  }
+}
+
+test "damaged typed text is decoded, or rejected at a position within it" (
+  samples: List<(Sample, Spacing)>,
+  position: u16,
+  new_byte: u8?,
+) {
+  typed = "(20)01" + samples.map(((sample, spacing)) => print(sample).typed(spacing)).join("")
+  expect_survives_damage(typed, position, new_byte)
 }

@@ -50,3 +50,17 @@ timeout 50 "$PROGRAM" --tally lb < cases > out 2> err
 [ "$(grep -c '^  lot L[0-9]*: 1 case, 45\.67 lb$' out)" = 1000000 ]
 grep '^  lot' out | cut -d: -f1 | LC_ALL=C sort -cu
 grep -qx 'total: 1000000 cases, 45670000\.00 lb' out
+
+# The same cases typed are all repeats of their scans.
+seq 500000 | awk '{ printf "(01)90614141000411 (3202)004567 (10)L%s (21)%s\n", $1, $1 }' > typed
+{ head -n 500000 cases; cat typed; } | timeout 50 "$PROGRAM" --tally lb > out 2> err
+grep -qx 'total: 500000 cases, 22835000\.00 lb' out
+grep -qx 'repeats: 500000' out
+
+# One typed line of a million fields, and one whose lot is ten million brackets.
+yes '(3102)001250' | head -n 1000000 | tr -d '\n' | timeout 40 "$PROGRAM" > out
+[ "$(grep -c '12\.50 kg$' out)" = 1 ]
+code=0
+{ printf '(10)'; tr '0-9' '(' < long; } | timeout 40 "$PROGRAM" 2> err || code=$?
+[ "$code" = 1 ]
+grep -q 'position 1: (10) lot is too long: it has 10,*000,*000 characters' err
