@@ -29,7 +29,10 @@ pub fn first_start(scan: [u8]) -> Size {
   }
 
   claim if fails rejection {
-    rejection.at == 0 and gs1.first_start(scan) == 0 and gs1.field_at(scan, 0) is none
+    rejection.at == 0
+      and gs1.first_start(scan) == 0
+      and gs1.field_at(scan, 0) is none
+      and not gs1.is_typed(scan)
   }
 
   if not scan.starts_with("]") { return skip_separator(scan, 0) }
@@ -42,7 +45,7 @@ pub fn first_start(scan: [u8]) -> Size {
 // The element as GS1's rules see it.
 pub spec fn Element.field_in(self, scan: [u8]) -> gs1.Field {
   data = if @end <= scan.size { scan[@data_start..@end] } else { [] }
-  gs1.Field { start: @start, code: @identifier.code, data }
+  gs1.Field { start: @start, code: @identifier.code, data_start: @data_start, data }
 }
 
 // The element has the identifier that the scan spells there, and ends where GS1 says that it does.

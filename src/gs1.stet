@@ -2,6 +2,8 @@
 //
 // It calls none of the decoder's code, and repeats what the table in identifiers.stet says, so that
 // a slip in either one fails a proof. A new identifier has to be added to both.
+part gs1_typed
+
 import time
 import ./check_digit
 
@@ -131,12 +133,10 @@ spec fn spelled_at(scan: [u8], start: Int, size: Int) -> Int? {
   if format_of(code) is not none and identifier_size(code) == size { code } else { none }
 }
 
-// A field whose identifier is at index `start` of the scan.
-pub spec data Field { start: Int, code: Int, data: List<u8> }
+// A field whose identifier is at index `start` of the scan, or if it's typed, its opening bracket.
+pub spec data Field { start: Int, code: Int, data_start: Int, data: List<u8> }
 
-pub spec fn Field.data_start(self) -> Int { @start + identifier_size(@code) }
-
-pub spec fn Field.end(self) -> Int { @data_start() + @data.size }
+pub spec fn Field.end(self) -> Int { @data_start + @data.size }
 
 // The field at `start` if its identifier is known, whatever the size of its data.
 spec fn written_at(scan: [u8], start: Int) -> Field? {
@@ -148,7 +148,7 @@ spec fn written_at(scan: [u8], start: Int) -> Field? {
     none => next_separator
   }
 
-  Field { start, code, data: scan[data_start..end] }
+  Field { start, code, data_start, data: scan[data_start..end] }
 }
 
 // The field at `start`, or none unless it has a known identifier and data of a size that's allowed.
@@ -162,7 +162,7 @@ pub spec fn field_at(scan: [u8], start: Int) -> Field? {
 pub spec fn unread_fault(scan: [u8], start: Int) -> Int {
   field = written_at(scan, start) else return start
   at = field.data.find_where(byte => byte >= 0x80) else return start
-  field.data_start() + at
+  field.data_start + at
 }
 
 // One separator may come before the first field, and after any field.
@@ -293,15 +293,24 @@ pub spec fn fields_from(scan: [u8], start: Int, this_year: Int) -> [Field] fails
   decreases scan.size - start
 
   field = field_at(scan, start) else fail Fault { at: unread_fault(scan, start) }
-  if field.fault(this_year) is some(at) { fail Fault { at: field.data_start() + at } }
+  if field.fault(this_year) is some(at) { fail Fault { at: field.data_start + at } }
 
   next = past_separator(scan, field.end())
   if next >= scan.size { [field] } else { [field] + fields_from(scan, next, this_year) }
 }
 
+// The same, whether it's typed or not.
+pub spec fn rest_from(scan: [u8], start: Int, this_year: Int) -> [Field] fails Fault {
+  if is_typed(scan) {
+    typed_fields_from(scan, start, this_year)
+  } else {
+    fields_from(scan, start, this_year)
+  }
+}
+
 // All of a scan's fields, repeats included.
 pub spec fn all_fields(scan: [u8], this_year: Int) -> [Field] fails Fault {
-  fields_from(scan, first_start(scan), this_year)
+  rest_from(scan, first_start(scan), this_year)
 }
 
 // Two fields answer the same question if they have one identifier, or are weights whose identifiers
@@ -405,5 +414,10 @@ pub spec fn without_repeats(fields: [Field], count: Int) -> [Field] fails Fault 
 // The fields that are shown for a scan, or where it's rejected.
 pub spec fn decode(scan: [u8], this_year: Int) -> [Field] fails Fault {
   fields = all_fields(scan, this_year)
-  without_repeats(fields, fields.size)
+  shown = without_repeats(fields, fields.size)
+  if is_typed(scan) and first_in_doubt(fields) is some(index) {
+    fail Fault { at: fields[index].start }
+  }
+
+  shown
 }

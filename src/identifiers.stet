@@ -98,6 +98,8 @@ pub fn spelled(digits: [u8]) -> Identifier? {
 
 // The most characters that its field holds, or none if they all have to be digits.
 pub fn Identifier.longest_text(self) -> Int? {
+  claim result == gs1.longest_text(@code)
+
   if @kind.content is :text | :plant and @kind.length is :separated(_, longest) {
     longest
   } else {

@@ -15,16 +15,25 @@ pub data Field { element: Element, value: Value }
 pub spec fn Field.as_scanned(self, scan: [u8]) -> gs1.Field { @element.field_in(scan) }
 
 spec fn is_faithful(scan: [u8], field: Field) -> Bool {
-  elements.is_delimited(scan, field.element)
-    and values.is_true_to_scan(scan, field.element, field.value)
+  is_in_place = if gs1.is_typed(scan) {
+    typed.is_bracketed(scan, field.element)
+  } else {
+    elements.is_delimited(scan, field.element)
+  }
+
+  is_in_place and values.is_true_to_scan(scan, field.element, field.value)
 }
 
 spec fn are_rivals(a: Field, b: Field) -> Bool {
   gs1.are_rivals(a.element.identifier.code, b.element.identifier.code)
 }
 
-// Nothing lies between `end` and `next`, apart from one separator at most.
+// Nothing lies between `end` and `next`, apart from one separator at most, or spaces if it's typed.
 spec fn adjoins(scan: [u8], end: Int, next: Int) -> Bool {
+  if gs1.is_typed(scan) {
+    return end <= next and every at in end..next { scan.get(at) == ' ' }
+  }
+
   next == end or (next == end + 1 and scan.get(end) == 0x1d)
 }
 
@@ -91,7 +100,7 @@ pub fn decode(scan: [u8], this_year: Year) -> List<Field> {
   proof weights_compare_as_data(scan, this_year, fields)
   proof repeats_follow_the_rules(scan, this_year, fields, fields.size)
   shown = without_repeats(fields)
-  if elements.is_typed(scan) { check_one_reading(fields) }
+  if elements.is_typed(scan) { check_one_reading(scan, fields) }
   shown
 }
 
@@ -115,8 +124,9 @@ fn read_fields(scan: [u8], this_year: Year) -> List<Field> {
   is_typed = elements.is_typed(scan)
   var fields = List<Field>(), at = elements.first_start(scan)
   loop {
-    spec rest = gs1.fields_from(scan, at, this_year)
+    spec rest = gs1.rest_from(scan, at, this_year)
 
+    invariant if is_typed { scan.get(at) == '(' }
     invariant every field in fields { is_faithful(scan, field) }
     invariant every field in fields { field.value.is_read_from(field.as_scanned(scan), this_year) }
     invariant if rest succeeds { whole == fields.map(field => field.as_scanned(scan)) + rest }
@@ -135,10 +145,19 @@ fn read_fields(scan: [u8], this_year: Year) -> List<Field> {
 }
 
 // Typed text that two different labels could have is rejected, since either guess may be wrong.
-fn check_one_reading(fields: [Field]) {
+fn check_one_reading(scan: [u8], fields: [Field]) {
+  proved require every field in fields { field.element.end <= scan.size }
+  spec scanned = fields.map(field => field.as_scanned(scan))
+  claim succeeds == (gs1.first_in_doubt(scanned) is none)
+  claim if fails rejection {
+    gs1.first_in_doubt(scanned) is some(index) and rejection.at == scanned[index].start
+  }
+
   for index in 1..fields.size {
+    invariant every done in 0..index { not gs1.is_in_doubt(scanned, done) }
+
     (earlier, next) = (fields[index - 1].element, fields[index].element)
-    if typed.could_run_on(earlier, next) {
+    if typed.could_run_on(scan, earlier, next) {
       fail Rejection { at: next.start, problem: :ambiguous(next.identifier, earlier.identifier) }
     }
   }

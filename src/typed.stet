@@ -1,18 +1,47 @@
 // Finds where a field begins and ends in the text under a barcode, as the clerk types it.
 import ./elements { Element }
+import ./gs1
 import ./identifiers { Identifier }
 import ./rejection { Rejection }
 
 const digits = ascii_set("0123456789")
 
+// The element has the identifier that's in brackets there, and then only spaces before its data.
+pub spec fn is_bracketed(text: [u8], element: Element) -> Bool {
+  Element { identifier, start, data_start, end } = element
+  close = start + 1 + gs1.identifier_size(identifier.code)
+  close < data_start < end <= text.size
+    and text[start] == '('
+    and text[start + 1..close].parse_digits(10) == identifier.code
+    and text[close] == ')'
+    and every at in close + 1..data_start { text[at] == ' ' }
+}
+
 // Reads the element whose opening bracket is at `start`.
 pub fn read(text: [u8], start: Size) -> Element {
-  require start < text.size
+  require text.get(start) == '('
+  claim if succeeds { result.start == start and is_bracketed(text, result) }
+  claim if succeeds {
+    text.get(gs1.past_spaces(text, result.end)) is none | some('(')
+  }
+
+  claim if succeeds { gs1.typed_field_at(text, start) == result.field_in(text) }
+  claim if fails rejection {
+    gs1.typed_field_at(text, start) is none and rejection.at == gs1.typed_fault(text, start)
+  }
 
   (identifier, after) = read_identifier(text, start)
   data_start = skip_spaces(text, after)
   var end = data_start
-  while not ends_data(text, end, identifier) { end += 1 }
+  while not ends_data(text, end, identifier) {
+    invariant data_start <= end <= text.size
+    invariant gs1.data_end(text, end, identifier.code)
+      == gs1.data_end(text, data_start, identifier.code)
+    decreases text.size - end
+
+    end += 1
+  }
+
   element = Element { identifier, start, data_start, end }
 
   next = skip_spaces(text, end)
@@ -27,7 +56,10 @@ pub fn read(text: [u8], start: Size) -> Element {
 
 // Whether `next` could just as well be the rest of `earlier`, as in (10)A(21)7, which is also how
 // the lot A(21)7 is printed. Any valid field's characters are allowed in text, and so are brackets.
-pub fn could_run_on(earlier: Element, next: Element) -> Bool {
+pub fn could_run_on(text: [u8], earlier: Element, next: Element) -> Bool {
+  require earlier.end <= text.size, next.end <= text.size
+  claim result == gs1.could_run_on(earlier.field_in(text), next.field_in(text))
+
   longest = earlier.identifier.longest_text() else return false
   next.start == earlier.end
     and next.data_start == next.start + next.identifier.text().size
@@ -36,13 +68,22 @@ pub fn could_run_on(earlier: Element, next: Element) -> Bool {
 
 pub fn skip_spaces(text: [u8], at: Size) -> Size {
   require at <= text.size
+  claim result == gs1.past_spaces(text, at)
 
   text.skip(at, " ")
 }
 
 // Returns the identifier whose opening bracket is at `start`, and the index after its closing one.
 fn read_identifier(text: [u8], start: Size) -> (Identifier, Size) {
-  require start < text.size
+  require text.get(start) == '('
+  claim if succeeds {
+    gs1.bracketed_at(text, start) == result.0.code
+      and result.1 == start + gs1.identifier_size(result.0.code) + 2
+  }
+
+  claim if fails rejection {
+    gs1.bracketed_at(text, start) is none and rejection.at == start
+  }
 
   close = text.skip(start + 1, digits)
   written = text[start + 1..close]
@@ -57,6 +98,8 @@ fn read_identifier(text: [u8], start: Size) -> (Identifier, Size) {
 // A field of text may hold brackets, so there it takes two digits to make one an identifier's. It
 // needn't be known or closed, or else a slip in it would turn a whole field into part of a lot.
 fn ends_data(text: [u8], at: Size, identifier: Identifier) -> Bool {
+  claim result == gs1.ends_data(text, at, identifier.code)
+
   match text.get(at) {
     none | some(' ') => true
     some('(') => identifier.longest_text() is none

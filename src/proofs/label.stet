@@ -44,14 +44,18 @@ spec fn first_of_each(fields: [Field], count: Int) -> [Field] fails gs1.Fault {
 // The rules themselves skip nothing.
 proof fn fields_adjoin(scan: [u8], start: Int, this_year: Int) {
   decreases scan.size - start
-  claim if gs1.fields_from(scan, start, this_year) returns fields {
+  claim if gs1.rest_from(scan, start, this_year) returns fields {
     fields.size > 0
       and fields[0].start == start
       and (every i in 1..fields.size { adjoins(scan, fields[i - 1].end(), fields[i].start) })
       and adjoins(scan, fields[fields.size - 1].end(), scan.size)
   }
 
-  if gs1.field_at(scan, start) is some(field) {
+  if gs1.is_typed(scan) {
+    if gs1.typed_field_at(scan, start) is some(field) {
+      fields_adjoin(scan, gs1.past_spaces(scan, field.end()), this_year)
+    }
+  } else if gs1.field_at(scan, start) is some(field) {
     fields_adjoin(scan, gs1.past_separator(scan, field.end()), this_year)
   }
 }
