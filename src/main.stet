@@ -150,7 +150,16 @@ spec fn scans_in(arguments: [Text], input: [u8]) -> [[u8]] {
 
 fn Session.receive_all(edit self, arguments: [Text]) {
   claim has_kept_up(old @tally, @tally)
+  claim @has_rejected == (old @has_rejected or label.decode failed _)
   claim io.stdin.calls.size <= 1
+  claim succeeds == (io.Reader.fill never failed _ and io.write_stdout never failed _)
+  claim (fails Unwritten { .. }) == io.write_stdout failed _
+  claim io.Reader.fill never failed _ or io.write_stdout never failed _
+  claim every contents: List<u8> {
+    if succeeds and input_holds(contents) {
+      Session.receive.calls.size == scans_in(arguments, contents).size
+    }
+  }
 
   for index, scan in arguments {
     invariant Session.receive.calls.size == index and @scan_number == old @scan_number + index
