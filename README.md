@@ -32,6 +32,32 @@ the lot too long. If yours sends a stand-in such as `~`, pipe the scans through
 the next one, so `310201250210001234`, which lacks a zero of its 12.50 kg, reads as 125.02 kg and a
 lot. A lot that's cut short is just a shorter lot.
 
+## Typing in a label
+
+If a barcode is torn or frosted over, type the text that's printed under it, in place of a scan. A
+line or an argument that begins with `(` is typed text. It's numbered, checked, reported and tallied
+like a scan, so typing a case that was already counted, with its serial number, is a repeat.
+
+    $ out/meatlabel '(01)90614141000411 (3202)004567 (13)270104 (10)L3102A (21)000127'
+
+That prints the same report as the first scan above. Each field is its whole identifier in round
+brackets and then its data, with no group separators. Spaces may come between fields, after an
+identifier and at the end, but not inside data. A position counts brackets and spaces too, and
+points at the opening bracket if a whole field is at fault.
+
+**Type a space after a lot, a serial number or other text** if a field follows. Text may itself
+contain brackets, so `(10)A1(21)7` could be one lot or two fields, and it's rejected:
+
+    $ out/meatlabel '(10)A1(21)7'
+    scan 1 rejected at position 7: (21) could be part of (10) lot: if it's a new field, type a space before it
+
+A lot such as `A(B)` can be typed. Text that really has an opening bracket and then two digits, such
+as the lot `A1(21)7`, can only be scanned.
+
+**A weight has no check digit, so a mistyped one may be accepted.** `(3202)004657` for
+`(3202)004567` is just another weight, so compare the answer with the label. The same goes for a
+lot, a serial number or a date.
+
 ## Tallying a delivery
 
 With `--tally kg` or `--tally lb`, whichever the invoice is in, each scan gets one line in place of
@@ -90,29 +116,32 @@ it's never taken for a repeat. `without serial number` says how many counted cas
 
 **Left out:** every other identifier is rejected as unknown. That includes ounces (356n, 357n),
 lengths, areas and volumes, prices (39nn), dates with a time (7003, 8008) and the fishery fields.
-The bracketed text that's printed under a barcode isn't read, since a lot may itself contain
-brackets, and nor are GS1 Digital Link URLs. Country codes aren't looked up, and GS1's rules on
-which identifiers must or mustn't appear together aren't checked.
+GS1 Digital Link URLs aren't read. Country codes aren't looked up, and GS1's rules on which
+identifiers must or mustn't appear together aren't checked.
 
 ## What's proved
 
 [src/gs1.stet](src/gs1.stet) states the rules for reading a scan, apart from the decoder's code: the
 identifiers above, their titles, sizes and characters, the dates, the repeats and how far
-kilograms may be from pounds. For every scan that isn't empty:
+kilograms may be from pounds. [src/gs1_typed.stet](src/gs1_typed.stet) adds those for typed text,
+which apply only if it begins with `(`. For every scan that isn't empty, typed or not:
 - It's accepted if it keeps those rules, and rejected if it doesn't. Any identifier that isn't listed
   is unknown. Decoding always ends, and can't crash unless memory runs out.
 - A rejected scan prints no fields. Its message gives the position of its first faulty field, or of
   a wrong character, check digit or date in that field. If no field is faulty, it gives the position
-  of the first conflict.
+  of the first conflict, or with none, of the first typed field that could be part of the one before.
 - Without `--tally`, an accepted scan prints exactly its report, with each field's identifier, title
   and value in the order scanned, and without repeats.
 - If its report or its `counted` line can't be written, no later scan is taken, and the exit code
   isn't 0, 1 or 2.
 
 And for every scan that's accepted:
-- Each field ends where GS1 says for its identifier, and the fields follow one another to the end of
-  the scan. So none begins inside a lot number, and nothing is skipped but single separators and the
-  scanner's prefix. Lots and serial numbers are shown exactly.
+- In a barcode, each field ends where GS1 says for its identifier, and the fields follow one another
+  to the end of the scan. So none begins inside a lot number, and nothing is skipped but single
+  separators and the scanner's prefix. Lots and serial numbers are shown exactly.
+- In typed text, each field has the identifier that's in its brackets, and nothing is skipped but
+  spaces. If it's the correct text of a barcode whose fields are each valid, however it's spaced and
+  whatever brackets its lots hold, then that barcode is accepted too, with the same report.
 - No field has two different values, and each is shown or repeats one that is.
 - Its net weights in kilograms and in pounds agree, to within 1% of the kilograms and one step of
   each one's last digit. So do its gross weights. Net isn't compared with gross.
@@ -159,6 +188,9 @@ rejection gives after its position, including where a conflict's earlier field i
 with and without a faulty field or conflicting weights, are compared with a separate model, and
 damaged ones are tried for crashes. No proof rules out a crash while a scan is numbered or a
 rejection is worded, where adding 1 is checked for overflow at run time.
+
+It's only tested that a correctly typed label is accepted whenever its barcode is, apart from the two
+cases with brackets above, and that a typed case repeats its scan in a tally.
 
 In a tally, it's only tested whether a second scan of a serial number is a repeat or differs, which
 earlier scan is named, how the reasons are worded, and that a full date wins a tie with a month.
