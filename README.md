@@ -121,15 +121,17 @@ identifiers must or mustn't appear together aren't checked.
 
 ## What's proved
 
-[src/gs1.stet](src/gs1.stet) states the rules for reading a scan, apart from the decoder's code: the
-identifiers above, their titles, sizes and characters, the dates, the repeats and how far
-kilograms may be from pounds. [src/gs1_typed.stet](src/gs1_typed.stet) adds those for typed text,
-which apply only if it begins with `(`. For every scan that isn't empty, typed or not:
+The rules for reading a scan are written out in [src/gs1.stet](src/gs1.stet), separately from the
+decoder. They cover the identifiers above, their titles, sizes and characters, the dates, repeated
+fields and how far kilograms may be from pounds. [src/gs1_typed.stet](src/gs1_typed.stet) adds the
+rules for typed text, which apply only if it begins with `(`.
+
+For every scan that isn't empty, typed or not:
 - It's accepted if it keeps those rules, and rejected if it doesn't. Any identifier that isn't listed
   is unknown. Decoding always ends, and can't crash unless memory runs out.
-- A rejected scan prints no fields. Its message gives the position of its first faulty field, or of
-  a wrong character, check digit or date in that field. If no field is faulty, it gives the position
-  of the first conflict, or with none, of the first typed field that could be part of the one before.
+- A rejected scan prints no fields, and its message gives the position of its first fault. Faulty
+  fields are looked for first, then conflicts between fields, and last a typed field that could be
+  part of the one before.
 - Without `--tally`, an accepted scan prints exactly its report, with each field's identifier, title
   and value in the order scanned, and without repeats.
 - If its report or its `counted` line can't be written, no later scan is taken, and the exit code
@@ -140,8 +142,9 @@ And for every scan that's accepted:
   to the end of the scan. So none begins inside a lot number, and nothing is skipped but single
   separators and the scanner's prefix. Lots and serial numbers are shown exactly.
 - In typed text, each field has the identifier that's in its brackets, and nothing is skipped but
-  spaces. If it's the correct text of a barcode whose fields are each valid, however it's spaced and
-  whatever brackets its lots hold, then that barcode is accepted too, with the same report.
+  spaces.
+- If a label with valid fields was typed correctly, its report is the one that its barcode would get.
+  That holds for any spacing, and any brackets in its lots.
 - No field has two different values, and each is shown or repeats one that is.
 - Its net weights in kilograms and in pounds agree, to within 1% of the kilograms and one step of
   each one's last digit. So do its gross weights. Net isn't compared with gross.
@@ -154,8 +157,9 @@ And for every scan that's accepted:
 
 And for a whole run, however many scans it has, unless the command line is wrong or a read or a
 write fails:
-- The scans are the arguments, unsplit, or with none, the lines of the input as
-  [src/lines.stet](src/lines.stet) states them, however its bytes arrive.
+- Each argument is one scan. With no arguments, each line of input is one, however its bytes arrive.
+  An input file mustn't change during the run: scans that are added to it may be missed, with no
+  warning.
 - Each scan that isn't empty gets exactly one answer, for its whole text, in its turn and under its
   own number.
 - The exit code is 1 if any scan was rejected or left out of the tally, and 0 if none was.
@@ -163,38 +167,43 @@ write fails:
 A failed read exits with 2, and no run that rejected a scan, or left one out, exits with 0.
 
 And with `--tally`:
-- A decoded scan is counted unless one of the five reasons applies. Its line gives its product, and
-  its net weight in the invoice's unit, or else in the other.
+- A decoded scan is never counted if one of the five reasons applies. That all the other decoded
+  scans are counted is only tested.
+- A counted case's line gives its product, and its net weight in the invoice's unit, or else in the
+  other.
 - No two counted cases have the same product and serial number.
 - The total's cases, the repeats and those left out add up to the scans that aren't empty.
 - Each counted case is in exactly one lot's line, its product's and the total, once each. Every sum
   is exactly that of its line's weights in one unit, with the most decimal places that any of them
   has. No sum or count can overflow.
-- A lot's line has the earliest dates of its counted cases, and `without serial number` is how many
-  counted cases have none.
+- A lot's line has the earliest dates of its counted cases. Which of two dates counts as earlier,
+  such as a month or a full date, is only tested.
+- `without serial number` is how many counted cases have none.
 - The tally is printed once, after the last scan, laid out as above with its products and lots in
   ASCII order. There's none after a failed read or write, and if it can't be written, the exit code
   isn't 0, 1 or 2.
 
-The proofs begin with the parsed command line and the bytes that are read, and end where the system
-takes a report. They take Stet's own library as correct, and can't tell whether src/gs1.stet matches
-GS1's specification.
+The proofs cover what happens from reading a scan to handing its answer to the system. They take
+Stet's own library as correct. They can't tell whether src/gs1.stet matches GS1's specification, or
+whether a scan matches its label. So a case whose serial number is mistyped or cut short is a new
+case, and can be counted a second time.
 
 ## What's only tested
 
-That a scan is answered as soon as its line ends, that a run ends when its input does, the exit
-codes for a wrong option or a failed write, and that messages arrive. Also the reason that a
-rejection gives after its position, including where a conflict's earlier field is. Generated labels,
-with and without a faulty field or conflicting weights, are compared with a separate model, and
-damaged ones are tried for crashes. No proof rules out a crash while a scan is numbered or a
-rejection is worded, where adding 1 is checked for overflow at run time.
+Besides the two parts of a tally that are named above:
+- How the options are read, including which unit `--tally` names.
+- That a scan is answered as soon as its line ends, and that a run ends when its input does.
+- The exact exit code for a wrong option or a failed write, and that messages reach standard error.
+- The reason that a rejection gives, including where a conflict's earlier field is.
+- That nothing crashes while a scan is numbered or a rejection is worded.
+- That a correctly typed label is accepted whenever its barcode is. The exceptions are under "Typing
+  in a label": no space after a field of text, and text that holds a bracket and then two digits.
+- Whether a second scan of a serial number, typed or not, is a repeat or differs. That decides
+  whether it's `left out`, and so can decide the exit code.
+- The message for a scan that isn't counted, including which earlier scan it names.
 
-It's only tested that a correctly typed label is accepted whenever its barcode is, apart from the two
-cases with brackets above, and that a typed case repeats its scan in a tally.
-
-In a tally, it's only tested whether a second scan of a serial number is a repeat or differs, which
-earlier scan is named, how the reasons are worded, and that a full date wins a tie with a month.
-Generated deliveries are compared with a separate model, and a script tallies a million cases.
+Generated labels and deliveries are compared with separate models, damaged labels are tried for
+crashes, and a script tallies a million cases.
 
 The identifiers were written from knowledge of the GS1 General Specifications, with no copy to check
 against, and no real scanner was tried.
