@@ -64,3 +64,43 @@ tests catch both of these slips, but a copy with either one still passed `stet p
 
 README.md now says so. It also says that the proofs take the input file not to change, and that the
 exit code rests on the tested choice between a repeat and a scan that differs.
+
+## 2027-01-06, a second review, at 7863d2d
+**No bug found.** This one looked where the first didn't. As its issue asked, it didn't check again
+what README.md calls proved.
+
+### What was tried
+- The wording of rejections, which isn't proved: 90,622 single slips in three labels, typed and
+  scanned. Each got one answer, and every rejection's position and reason matched its text.
+- All million six-digit values of (17) and of (7006), against a calendar. One case with its seven
+  fields in all 5,040 orders, typed and scanned, which was counted once.
+- A million typed cases with the largest digits, mixed decimal places and the longest lots, in two
+  orders that are awkward to sort. The total was exact and the lots in order, in about 5 s each.
+- Input from a socket that's closed or reset, a terminal that hangs up, a file that's partly read
+  already, and a pipe that's idle for two minutes between CR and LF.
+- Stopping and resuming during reads and writes, other signals, Ctrl-S and arrow keys. A limit on
+  the output's size, standard error stalled for 12 s, and four runs adding to one file.
+
+### For the owner to decide
+These go on from the list above, with the same `C` and `T`, and the worst are first. Each was seen,
+but keeps the written rules.
+
+10. **Any scan given as an argument makes it ignore its input, with no warning.** With `C211` and
+    `C212` in a file, adding a torn label by `meatlabel --tally lb 'T (21)3' < delivery` gives
+    1 case, 45.67 lb, `left out: 0` and exit code 0. An empty argument gives `total: 0 cases`.
+11. **Swapping two typed digits can count a case twice, even with the right serial number.** Both of
+    these give 2 cases, 91.34 lb and exit code 0:
+    - `C211`, then `(01)90164141000411 (3202)004567 (21)1`. GS1's check digit misses a swap of
+      neighbors that differ by 5. README.md's warning on mistyping doesn't name the product.
+    - `C21000127`, then `T (12)000127`. That reads the serial number as a payment due date of
+      2000-01-27, which a tally doesn't show. `without serial number` is then 1.
+12. **A label with several barcodes can be counted twice, or lose its lot and dates.** `C` and then
+    `01906141410004113102002072`, the same weight in kilograms, give 2 cases, 45.67 lb + 20.72 kg,
+    with exit code 0. `C` and then `1727011010A1<GS>211` put the case under `no lot` with no use by
+    date, and the second barcode is left out as `no product`, with exit code 1.
+13. **A date that's typed day first is accepted.** `T (17)280127`, for 28 January 2027, is tallied as
+    use by 2028-01-27, a year late. README.md doesn't say that dates are typed as YYMMDD.
+14. **A scanner's port that has a read timeout ends the delivery at the first pause.** With input
+    from a terminal set by `stty raw min 0 time 5`, `C211` and then `C212` a second later give a
+    tally of 1 case, with exit code 0. The system reports that pause as the end of the input. This
+    was a pseudo-terminal, and no real port was tried.
