@@ -635,6 +635,84 @@ test "a case that's both scanned and typed is counted once" with scenarios {
   })
 }
 
+test "a pallet isn't counted along with its cases" with scenarios {
+  scans = [
+    "0037610425002123456901906141410004113202009134302",
+    "01906141410004113202004567211",
+    "01906141410004113202004567212",
+  ]
+
+  with_tool(() => {
+    expect run_command("--tally lb", input: scans.join("\n") + "\n") == CommandResult {
+      exit_code: 1,
+      stdout: """
+        scan 2 counted: 90614141000411, 45.67 lb
+        scan 3 counted: 90614141000411, 45.67 lb
+
+        product 90614141000411: 2 cases, 91.34 lb
+          no lot: 2 cases, 91.34 lb
+        total: 2 cases, 91.34 lb
+        without serial number: 0
+        repeats: 0
+        left out: 1
+
+        """,
+      stderr: "scan 1 not counted: shipping container\n",
+    }
+  })
+}
+
+test "a shipping container holds no serial number, and repeats no case" with scenarios {
+  scans = [
+    "0037610425002123456902906141410004113202009134372",
+    "003761042500212345690190614141000411",
+    "(01)90614141000411 (3202)004567 (21)1 (00)376104250021234569",
+    "(01)90614141000411 (3202)004567 (21)1",
+    "0037610425002123456901906141410004113202004567211",
+  ]
+
+  with_tool(() => {
+    expect run_command("--tally lb", input: scans.join("\n") + "\n") == CommandResult {
+      exit_code: 1,
+      stdout: """
+        scan 4 counted: 90614141000411, 45.67 lb
+
+        product 90614141000411: 1 case, 45.67 lb
+          no lot: 1 case, 45.67 lb
+        total: 1 case, 45.67 lb
+        without serial number: 0
+        repeats: 0
+        left out: 4
+
+        """,
+      stderr: """
+        scan 1 not counted: no product
+        scan 2 not counted: shipping container
+        scan 3 not counted: shipping container
+        scan 5 not counted: shipping container
+
+        """,
+    }
+  })
+}
+
+test "without a tally, a pallet's label is decoded like any other" with scenarios {
+  pallet = "0037610425002123456901906141410004113202009134302"
+  with_tool(() => {
+    expect run_command(pallet, input: "10B\n") == CommandResult {
+      stdout: """
+        scan 1
+          (00)   shipping container     376104250021234569
+          (01)   product                90614141000411
+          (3202) net weight             91.34 lb
+          (30)   piece count            2
+
+
+        """,
+    }
+  })
+}
+
 // Generated deliveries have few choices for each field, so that their cases often overlap.
 table Meat | number: Str {
   beef     | "09506000134352"
