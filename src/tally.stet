@@ -141,6 +141,11 @@ pub fn Tally.add(edit self, scan_number: Int, fields: [Field]) -> Case {
     }
   }
 
+  // A shipping container is never paid for as a case, whatever else its label says.
+  claim if any field in fields { field.element.identifier.code == 0 } {
+    @counted == old @counted and @left_out == old @left_out + 1
+  }
+
   case = @admit(fields) catch refusal {
     if refusal is :repeats(_) { @repeats += 1 } else { @left_out += 1 }
     fail refusal
