@@ -35,6 +35,7 @@ puts an identifier in brackets inside a lot, the owner could relax those rules t
     would. Typed text counts as a scan in all of these rules.
 17. Only a line or an argument that begins with `(` is read as typed text. In any other, brackets
     and spaces mark nothing.
+18. A scan with a shipping container number (00) never adds a case or a weight to a tally.
 
 ## Other rules that a user would notice
 - A scan's number is its line in the input, or its place among the arguments. An empty one is

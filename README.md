@@ -90,10 +90,13 @@ A decoded scan isn't counted if one of these applies. The first that does goes t
 | Reason | When |
 |-|-|
 | `no product` | It has no (01). A pallet's contained product (02) isn't one. |
+| `shipping container` | It has a shipping container number (00), as a pallet's label does. |
 | `no net weight` | It has none in either unit. |
 | `zero weight` | Its weight is zero. |
 | `repeats scan 1` | That counted case has its product and serial number (21), and the same fields and values in any order. |
 | `has the serial number of scan 1, but differs` | That counted case has its product and serial number. The earlier case stands. |
+
+A single case with (00) in its barcode has to be typed without that field.
 
 `left out` is how many scans were rejected, or not counted for any reason but a repeat. The exit
 code is 1 if there were any, and otherwise 0. After a failed read or write there's no tally, and the
@@ -167,8 +170,9 @@ write fails:
 A failed read exits with 2, and no run that rejected a scan, or left one out, exits with 0.
 
 And with `--tally`:
-- A decoded scan is never counted if one of the five reasons applies. That all the other decoded
+- A decoded scan is never counted if one of the six reasons applies. That all the other decoded
   scans are counted is only tested.
+- A scan with a shipping container number is always left out, and adds no case and no weight.
 - A counted case's line gives its product, and its net weight in the invoice's unit, or else in the
   other.
 - No two counted cases have the same product and serial number.

@@ -8,6 +8,7 @@ import ./weight { Unit, Weight }
 // Why a decoded scan isn't counted.
 pub type Refusal =
   | no_product
+  | shipping_container
   | no_net_weight
   | zero_weight
   | repeats(scan_number: Int)
@@ -16,6 +17,7 @@ pub type Refusal =
 pub fn Refusal.message(self) -> Text {
   match self {
     :no_product => "no product"
+    :shipping_container => "shipping container"
     :no_net_weight => "no net weight"
     :zero_weight => "zero weight"
     :repeats(earlier) => "repeats scan {earlier}"
@@ -77,11 +79,13 @@ spec fn is_deadline_of(found: Deadline?, given: Value?) -> Bool {
   }
 }
 
-// `unit` is the invoice's. Fails with a Refusal unless the fields give a product and its weight.
+// `unit` is the invoice's. Fails with a Refusal unless the fields give one case's product and
+// weight.
 pub fn Case.of(fields: [Field], unit: Unit) -> Case {
   spec due = weight_to_count(fields, unit)
   claim match (value_in(fields, 1, 1), due) {
     (none, _) => fails :no_product
+    _ if value_in(fields, 0, 0) is not none => fails :shipping_container
     (_, none) => fails :no_net_weight
     (_, some(net)) => if net.digits == 0 {
       fails :zero_weight
@@ -107,6 +111,8 @@ pub fn Case.of(fields: [Field], unit: Unit) -> Case {
   }
 
   product = text_of(fields, :product) else fail Refusal.no_product
+  if find(fields, :sscc) is not none { fail Refusal.shipping_container }
+
   weight =
     net_weight(fields, unit) else net_weight(fields, unit.other()) else fail Refusal.no_net_weight
   if weight.digits == 0 { fail Refusal.zero_weight }

@@ -1,4 +1,5 @@
 const beef = "0190614141000411"
+const pallet = "00376104250021234569"
 
 fn case_in(scan: Str, unit: Unit = :kilogram) -> Case { Case.of(label.decode(scan, 2027), unit) }
 
@@ -6,6 +7,8 @@ test "a scan is refused for the first reason that applies" {
   expect case_in("10A") fails :no_product
   expect case_in("3102000000") fails :no_product
   expect case_in("029061414100041131020500003740") fails :no_product
+  expect case_in(pallet) fails :no_product
+  expect case_in(beef + each("", "3102000000", "3102001250") + pallet) fails :shipping_container
   expect case_in(beef) fails :no_net_weight
   expect case_in(beef + each("3302001300", "3402000000"), each(Unit.all)) fails :no_net_weight
   expect case_in("{beef}3102000000", each(Unit.all)) fails :zero_weight

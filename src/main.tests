@@ -751,9 +751,10 @@ table Dated | digits: Str | shown: Str {
 
 data Label { meat: Meat?, weights: Weights, lot: Name?, serial: Name?, dates: [Dated?; 3] }
 
-fn Label.scan(self, is_reversed: Bool) -> Text {
+fn Label.scan(self, is_pallet: Bool, is_reversed: Bool) -> Text {
   var fields: List<Text> = [@weights.fields]
   if @meat is some(meat) { fields.push("01{meat.number}") }
+  if is_pallet { fields.push("00376104250021234569") }
   if @lot is some(lot) { fields.push("10{lot.text}") }
   if @serial is some(serial) { fields.push("21{serial.text}") }
   for index in 0..3 {
@@ -769,8 +770,9 @@ fn Label.weight(self, unit: Str) -> Text {
   if is_pounds { "{@weights.lb} lb" } else { "{@weights.kg} kg" }
 }
 
-fn model_refusal(case: Label, unit: Str, counted: Map<Int, Label>) -> Text? {
+fn model_refusal(case: Label, is_pallet: Bool, unit: Str, counted: Map<Int, Label>) -> Text? {
   if case.meat is none { return "no product" }
+  if is_pallet { return "shipping container" }
   if case.weights is :gross { return "no net weight" }
   if case.weight(unit) == "0 lb" { return "zero weight" }
   for number, other in counted {
@@ -832,8 +834,9 @@ fn model_product(meat: Meat, labels: [Label], unit: Str) -> Text {
   lines + model_lot("no lot", labels.filter(case => case.lot is none), unit)
 }
 
-// `again` scans an earlier label, with its fields in the opposite order.
-type Arrival = new(Label) | again(u8) | blank | unreadable
+// `pallet` adds a shipping container number to the label. `again` scans an earlier label without
+// one, and with its fields in the opposite order.
+type Arrival = new(Label) | pallet(Label) | again(u8) | blank | unreadable
 
 test "a tally agrees with a plain model" (arrivals: List<Arrival>, is_pounds: Bool) with scenarios {
   unit = if is_pounds { "lb" } else { "kg" }
@@ -842,7 +845,7 @@ test "a tally agrees with a plain model" (arrivals: List<Arrival>, is_pounds: Bo
   for index, arrival in arrivals {
     number = index + 1
     case = match arrival {
-      :new(label) => label
+      :new(label) | :pallet(label) => label
       :again(pick) if seen.size > 0 => seen[Int(pick) % seen.size]
       :again(_) | :blank => {
         input.add("\n")
@@ -857,8 +860,9 @@ test "a tally agrees with a plain model" (arrivals: List<Arrival>, is_pounds: Bo
     }
 
     seen.push(case)
-    input.add(case.scan(arrival is :again(_)) + "\n")
-    if model_refusal(case, unit, counted) is some(reason) {
+    is_pallet = arrival is :pallet(_)
+    input.add(case.scan(is_pallet, arrival is :again(_)) + "\n")
+    if model_refusal(case, is_pallet, unit, counted) is some(reason) {
       expected.stderr.add("scan {number} not counted: {reason}\n")
       if reason.starts_with("repeats") { repeats += 1 } else { left_out += 1 }
     } else if case.meat is some(meat) {
