@@ -713,6 +713,61 @@ test "without a tally, a pallet's label is decoded like any other" with scenario
   })
 }
 
+// A case of 45.67 lb, scanned and typed, up to the digits of its serial number.
+const scanned_case = "0190614141000411320200456721"
+const typed_case = "(01)90614141000411 (3202)004567 (21)"
+
+// What's printed if the scans with these numbers are such cases, and none is left out.
+fn tally_of(scan_numbers: [Int], amount: Str, repeats: Int = 0) -> Text {
+  scan_numbers.map(number => "scan {number} counted: 90614141000411, 45.67 lb\n").join("")
+    + "\nproduct 90614141000411: {amount}\n  no lot: {amount}\ntotal: {amount}\n"
+    + "without serial number: 0\nrepeats: {repeats}\nleft out: 0\n"
+}
+
+test "a tally takes its arguments, and then its input" with scenarios {
+  with_tool(() => {
+    expect run_command("--tally lb '{typed_case}3'", input: "{scanned_case}1\n{scanned_case}2\n")
+      == CommandResult { stdout: tally_of([1, 2, 3], "3 cases, 137.01 lb") }
+  })
+}
+
+test "a tally's lines are numbered on from its arguments, even empty ones" with scenarios {
+  input = "{scanned_case}1\r\n\r\n{scanned_case}2\r\n{scanned_case}3"
+  with_tool(() => {
+    expect run_command("--tally lb '' '{typed_case}2'", input: input) == CommandResult {
+      stdout: tally_of([2, 3, 6], "3 cases, 137.01 lb", repeats: 1),
+      stderr: "scan 5 not counted: repeats scan 2\n",
+    }
+
+    expect run_command("--tally lb ''", input: "\u{feff}{scanned_case}1")
+      == CommandResult { stdout: tally_of([2], "1 case, 45.67 lb") }
+  })
+}
+
+test "a tally reads a terminal only if it has no arguments" with scenarios {
+  with_tool(() => {
+    given = start_command("--tally lb {scanned_case}1", has_piped_output: true, has_terminal: true)
+    expect given.wait_for_exit(1s) == 0
+    expect given.stdout() == tally_of([1], "1 case, 45.67 lb")
+
+    waiting = start_command("--tally lb", has_piped_output: true, has_terminal: true)
+    waiting.type_text("{scanned_case}1\r")
+    waiting.close_input()
+    expect waiting.wait_for_exit(1s) == 0
+    expect waiting.stdout() == given.stdout()
+  })
+}
+
+test "a tally reads a pipe even if its output goes to a terminal" with scenarios {
+  input = "{scanned_case}2\n"
+  with_tool(() => {
+    process =
+      start_command("--tally lb {scanned_case}1", piped_input: input.bytes, has_terminal: true)
+    expect process.wait_for_exit(1s) == 0
+    expect process.stdout() == tally_of([1, 2], "2 cases, 91.34 lb")
+  })
+}
+
 // Generated deliveries have few choices for each field, so that their cases often overlap.
 table Meat | number: Str {
   beef     | "09506000134352"

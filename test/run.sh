@@ -62,9 +62,18 @@ scan=01906141410004113202004567
 expect_exit 3 sh -c '"$PROGRAM" --tally lb 05 '$scan' 06 > /dev/full'
 cut -d: -f1,2 err | diff expected -
 
-# There's no tally of input that can't be read.
+# There's no tally of input that can't be read, even after an argument that was counted.
 expect_exit 2 "$PROGRAM" --tally lb < .
 [ ! -s out ]
+expect_exit 2 "$PROGRAM" --tally lb $scan < .
+[ "$(cat out)" = 'scan 1 counted: 90614141000411, 45.67 lb' ]
+
+# An argument is added to a delivery in a file, or in a pipe that's slow to begin.
+printf '%s\n' ${scan}211 ${scan}212 > delivery
+expect_exit 0 "$PROGRAM" --tally lb ${scan}213 < delivery
+expect_text out 'total: 3 cases, 137.01 lb'
+{ sleep 1; cat delivery; } | expect_exit 0 "$PROGRAM" --tally lb ${scan}213
+expect_text out 'total: 3 cases, 137.01 lb'
 
 # A tally that's lost is a failed write, which a scan that was left out doesn't hide.
 expect_exit 3 sh -c '"$PROGRAM" --tally lb 10A > /dev/full'
