@@ -238,6 +238,18 @@ fn main() -> u8 {
     print_tally.calls.size == if options.tally.is_empty() { 0 } else { 1 }
   }
 
+  // No part of a delivery is missing from its tally. Only a terminal may be left unread.
+  claim before print_tally(_) {
+    Terminal.is_terminal(:input) returned true
+      or any cli.read<Options>(_, _, _, _, _) returned options {
+        every contents: List<u8> {
+          if input_holds(contents) {
+            Session.receive.calls.size == options.scans.size + lines.of(contents).size
+          }
+        }
+      }
+  }
+
   // Without the option, each scan gets its report.
   claim before Session.receive(session, _) {
     any cli.read<Options>(_, _, _, _, _) returned options {
