@@ -36,10 +36,13 @@ puts an identifier in brackets inside a lot, the owner could relax those rules t
 17. Only a line or an argument that begins with `(` is read as typed text. In any other, brackets
     and spaces mark nothing.
 18. A scan with a shipping container number (00) never adds a case or a weight to a tally.
+19. A tally that's printed accounts for every scan that it was given, as an argument, through a pipe
+    or in a file that doesn't change during the run.
 
 ## Other rules that a user would notice
-- A scan's number is its line in the input, or its place among the arguments. An empty one is
+- A scan's number is its place among the arguments and then the lines of input. An empty one is
   skipped, so `meatlabel ""` exits with 0. Spaces aren't trimmed, so ` (10)A` isn't typed text.
+- A tally answers its arguments before it reads any input, so their lines are out if a read fails.
 - A line ends at LF, at CR, or at CR LF, which is one ending even if its bytes arrive apart. They
   may be mixed. A scan is answered as soon as its ending begins. A terminal turns CR into LF before
   we see it, so there a scanner's CR LF adds an empty line.

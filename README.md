@@ -3,8 +3,8 @@
 Decodes the GS1 barcode text on a case of meat into its product number, weight, dates and lot.
 
 Build it with `stet release -o out/meatlabel`. Then run `out/meatlabel` and scan labels into it, one
-on each line, until Ctrl-D. You can also pipe scans in, or give them as arguments. A line may end
-with LF, CR or CR LF.
+on each line, until Ctrl-D. You can also pipe scans in, or give them as arguments. Without
+`--tally`, arguments take the place of the input. A line may end with LF, CR or CR LF.
 
     $ printf '019061414100041132020045671327010410L3102A\03521000127\n' | out/meatlabel
     scan 1
@@ -79,6 +79,15 @@ its report. The tally follows the last scan, so end with Ctrl-D. Ctrl-C loses it
     without serial number: 1
     repeats: 1
     left out: 2
+
+A tally takes its arguments first and then its input, so this adds a torn label to a delivery:
+
+    $ out/meatlabel --tally lb '(01)90614141000411 (3202)004567 (21)4' < delivery
+
+The input's lines are numbered on from the arguments, and an empty argument takes a number too. If
+there are arguments and the input is a terminal, it isn't read. Any other input is read to its end,
+so a script that tallies only arguments should add `< /dev/null`. A failed read means exit code 2
+and no tally.
 
 A case's weight is its net weight in the invoice's unit, or else in the other one. Kilograms and
 pounds are added separately, and nothing is rounded or converted. A lot's line ends with the
@@ -160,9 +169,9 @@ And for every scan that's accepted:
 
 And for a whole run, however many scans it has, unless the command line is wrong or a read or a
 write fails:
-- Each argument is one scan. With no arguments, each line of input is one, however its bytes arrive.
-  An input file mustn't change during the run: scans that are added to it may be missed, with no
-  warning.
+- Each argument is one scan. So is each line of input after them, however its bytes arrive, if there
+  are no arguments, or if it's a tally whose input isn't a terminal. An input file mustn't change
+  during the run: scans that are added to it may be missed, with no warning.
 - Each scan that isn't empty gets exactly one answer, for its whole text, in its turn and under its
   own number.
 - The exit code is 1 if any scan was rejected or left out of the tally, and 0 if none was.
@@ -197,6 +206,7 @@ case, and can be counted a second time.
 Besides the two parts of a tally that are named above:
 - How the options are read, including which unit `--tally` names.
 - That a scan is answered as soon as its line ends, and that a run ends when its input does.
+- That a run doesn't wait for input that its arguments take the place of.
 - The exact exit code for a wrong option or a failed write, and that messages reach standard error.
 - The reason that a rejection gives, including where a conflict's earlier field is.
 - That nothing crashes while a scan is numbered or a rejection is worded.

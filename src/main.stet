@@ -1,6 +1,6 @@
 // meatlabel [--tally UNIT] [SCAN...]
 //
-// Decodes each scan on the command line, or else each line of standard input.
+// Decodes each scan on the command line, or else each line of standard input. A tally takes both.
 import cli
 import io
 import time
@@ -15,6 +15,10 @@ import ./values { Value }
 import ./weight { Unit }
 
 // Decodes GS1 barcode text from meat labels. With no SCAN, reads one from each line of input.
+// Without --tally, any SCAN takes the place of the input.
+// A tally takes each SCAN first and then its input, whose lines are numbered on from the SCANs.
+// An empty SCAN takes a number too. If there's a SCAN and the input is a terminal, it isn't read.
+// If a read fails, the exit code is 2 and there's no tally.
 data Options {
   scans: List<Text>,  // a label's text, as the scanner sends it, or typed as (01)... (10)...
   tally: List<Unit>,  // add up the cases, for an invoice in this unit
@@ -63,7 +67,7 @@ spec fn has_kept_up(earlier: Tally?, later: Tally?) -> Bool {
 }
 
 // Prints the scan's fields, or in a tally whether it's counted, or else why it's rejected. A blank
-// line is skipped, but takes a number, so that a scan's number is its line in the input.
+// line is skipped, but takes a number, so that scans' numbers keep step with the input's lines.
 fn Session.receive(edit self, scan: [u8]) {
   claim @scan_number == old @scan_number + 1
   claim if scan.is_empty() { io.printed() == [] and @has_rejected == old @has_rejected }
@@ -143,9 +147,12 @@ spec fn input_holds(contents: [u8]) -> Bool {
   every io.stdin() returned input { io.holds(input.name, contents) }
 }
 
-// The scans are the arguments, or with none, the lines of the input.
-spec fn scans_in(arguments: [Text], input: [u8]) -> [[u8]] {
-  if arguments.is_empty() { lines.of(input) } else { arguments.map(argument => argument.bytes) }
+// The scans are the arguments, and then the lines of the input. Arguments take the place of those
+// lines if there's no tally, or if the input is a terminal.
+spec fn scans_in(arguments: [Text], input: [u8], is_tally: Bool) -> [[u8]] {
+  given = arguments.map(argument => argument.bytes)
+  takes_both = is_tally and not (Terminal.is_terminal(:input) returned true)
+  if arguments.is_empty() or takes_both { given + lines.of(input) } else { given }
 }
 
 fn Session.receive_all(edit self, arguments: [Text]) {
@@ -157,7 +164,7 @@ fn Session.receive_all(edit self, arguments: [Text]) {
   claim io.Reader.fill never failed _ or io.write_stdout never failed _
   claim every contents: List<u8> {
     if succeeds and input_holds(contents) {
-      Session.receive.calls.size == scans_in(arguments, contents).size
+      Session.receive.calls.size == scans_in(arguments, contents, @tally is not none).size
     }
   }
 
@@ -169,7 +176,8 @@ fn Session.receive_all(edit self, arguments: [Text]) {
     @receive(scan)
   }
 
-  if not arguments.is_empty() { return }
+  // A tally mustn't lose a delivery that's piped in, or leave the clerk waiting at a terminal.
+  if not arguments.is_empty() and (@tally is none or Terminal.is_terminal(:input)) { return }
 
   var input = lines.Lines.from_stdin()
   while input.next() is some(line) {
@@ -179,8 +187,9 @@ fn Session.receive_all(edit self, arguments: [Text]) {
     invariant any io.stdin() returned opened { opened.name == input.input.name }
     invariant every contents: List<u8> {
       if input_holds(contents) {
-        Session.receive.calls.size <= lines.of(contents).size
-          and lines.of(contents)[Session.receive.calls.size..] == input.remaining(contents)
+        taken = Session.receive.calls.size - arguments.size
+        0 <= taken <= lines.of(contents).size
+          and lines.of(contents)[taken..] == input.remaining(contents)
       }
     }
 
@@ -207,7 +216,8 @@ fn main() -> u8 {
       and any cli.read<Options>(_, _, _, _, _) returned options {
         every contents: List<u8> {
           if input_holds(contents) {
-            scans_in(options.scans, contents).get(session.scan_number) == scan
+            scans_in(options.scans, contents, not options.tally.is_empty()).get(session.scan_number)
+              == scan
           }
         }
       }
@@ -217,7 +227,8 @@ fn main() -> u8 {
   claim is_cut_short() or any cli.read<Options>(_, _, _, _, _) returned options {
     every contents: List<u8> {
       if input_holds(contents) {
-        Session.receive.calls.size == scans_in(options.scans, contents).size
+        Session.receive.calls.size
+          == scans_in(options.scans, contents, not options.tally.is_empty()).size
       }
     }
   }

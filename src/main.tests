@@ -223,6 +223,15 @@ test "a wrong option exits with 2" with scenarios {
   })
 }
 
+test "the help says when the input is read" with scenarios {
+  with_tool(() => {
+    help = run_command("--help").stdout
+    for words in ["takes the place of", "numbered on", "empty SCAN", "terminal", "exit code is 2"] {
+      expect help.contains(words)
+    }
+  })
+}
+
 test "the clock decides the century" with scenarios {
   with_tool(() => {
     expect run_command("17780101").stdout.contains("1978-01-01")  // Tests begin in 2027.
@@ -893,7 +902,8 @@ fn model_product(meat: Meat, labels: [Label], unit: Str) -> Text {
 // one, and with its fields in the opposite order.
 type Arrival = new(Label) | pallet(Label) | again(u8) | blank | unreadable
 
-test "a tally agrees with a plain model" (arrivals: List<Arrival>, is_pounds: Bool) with scenarios {
+test "a tally agrees with a plain model" (arrivals: List<Arrival>, is_pounds: Bool, cut: u8)
+    with scenarios {
   unit = if is_pounds { "lb" } else { "kg" }
   var input = "", expected = CommandResult {}, repeats = 0, left_out = 0
   var seen = List<Label>(), counted = Map<Int, Label>()
@@ -938,5 +948,11 @@ test "a tally agrees with a plain model" (arrivals: List<Arrival>, is_pounds: Bo
   if left_out > 0 { expected.exit_code = 1 }
   with_tool(() => {
     expect run_command("--tally {unit}", input: input) == expected
+
+    // It's the same if any number of the first scans are given as arguments.
+    scans = input.lines()
+    given = Int(cut) % (scans.size + 1)
+    arguments = scans[..given].map(scan => "'{scan}'").join(" ")
+    expect run_command("--tally {unit} {arguments}", input: scans[given..].join("\n")) == expected
   })
 }

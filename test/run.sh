@@ -76,7 +76,7 @@ expect_text out 'total: 3 cases, 137.01 lb'
 expect_text out 'total: 3 cases, 137.01 lb'
 
 # A tally that's lost is a failed write, which a scan that was left out doesn't hide.
-expect_exit 3 sh -c '"$PROGRAM" --tally lb 10A > /dev/full'
+expect_exit 3 sh -c '"$PROGRAM" --tally lb 10A < /dev/null > /dev/full'
 expect_text err "meatlabel: the tally couldn't be written: "
 
 # This reader takes every counted line, and leaves during a tally that's too long for the pipe.
