@@ -598,6 +598,43 @@ test "typed data can't hold a space or a group separator" with scenarios {
   })
 }
 
+test "a mistyped identifier doesn't become part of the text before it" with scenarios {
+  texts = "'(10)A1(7)270205' '(10)A1(2l)1' '(10)A1(2' '(21)A(B)' '(7030)840X(Y' '(10)A1 (17)270205'"
+  faults: List<Text> = [
+    "7: unknown identifier (7)",
+    "7: the identifier has no closing bracket",
+    "7: the identifier has no closing bracket",
+    "6: expected the digits of an identifier",
+    "11: expected the digits of an identifier",
+  ]
+
+  with_tool(() => {
+    expect run_command(texts) == CommandResult {
+      ..all_rejected(faults),
+      stdout: """
+        scan 6
+          (10)   lot                    A1
+          (17)   use by                 2027-02-05
+
+
+        """,
+    }
+  })
+}
+
+test "a barcode's lot may hold brackets, and a typed one may not" with scenarios {
+  input = "(10)A117)270205\n10A(B)\n(10)A1(21)7\n10A1(21)7\n"
+  with_tool(() => {
+    expect run_command("", input: input) == CommandResult {
+      exit_code: 1,
+      stdout: lot_report(2, "A(B)") + lot_report(4, "A1(21)7"),
+      stderr: "scan 1 rejected at position 9: (10) lot can't contain ')'\n"
+        + "scan 3 rejected at position 7: (21) could be part of (10) lot: "
+        + "if it's a new field, type a space before it\n",
+    }
+  })
+}
+
 test "typed kilograms and pounds have to agree" with scenarios {
   with_tool(() => {
     expect run_command("'(3102)001000 (3202)001000' '(3102)001000(3202)002205'") == CommandResult {
