@@ -94,6 +94,13 @@ pub fn decode(scan: [u8], this_year: Year) -> List<Field> {
     }
   }
 
+  // No typed value holds a round bracket, so a mistyped identifier can't hide in one.
+  claim if succeeds and gs1.is_typed(scan) {
+    every field in result {
+      every byte in field.as_scanned(scan).data { byte is not ('(' | ')') }
+    }
+  }
+
   fields = read_fields(scan, this_year)
   proof fields_adjoin(scan, gs1.first_start(scan), this_year)
   proof values_compare_as_data(scan, this_year, fields)
