@@ -1,12 +1,5 @@
 # Notes
 
-## Open questions about the spec
-**Should typed text such as `(10)A1(21)7` be accepted?** The ticket on typing makes spaces between
-fields optional. But a lot may contain brackets, so that's the correct text of two labels: one with
-lot `A1` and serial number `7`, and one with lot `A1(21)7`. Either reading would break rule 16, and
-the first would break rule 3. So it's rejected, and the clerk is asked for a space. If no supplier
-puts an identifier in brackets inside a lot, the owner could relax those rules to accept it.
-
 ## Rules that must always hold
 1. A weight is shown exactly as the label gives it, with the decimal point where the identifier's
    last digit puts it. Nothing is rounded.
@@ -38,6 +31,7 @@ puts an identifier in brackets inside a lot, the owner could relax those rules t
 18. A scan with a shipping container number (00) never adds a case or a weight to a tally.
 19. A tally that's printed accounts for every scan that it was given, as an argument, through a pipe
     or in a file that doesn't change during the run.
+20. No typed text is accepted with a round bracket in any value.
 
 ## Other rules that a user would notice
 - A scan's number is its place among the arguments and then the lines of input. An empty one is
@@ -85,13 +79,12 @@ puts an identifier in brackets inside a lot, the owner could relax those rules t
 - Only a counted case holds its serial number. A scan that differs from it is left out each time.
 - The tally's numbers have no thousands separators, as in `1000 cases`.
 - If `--tally` is given twice, the last one counts.
-- Typed data ends at a space or an opening bracket. In a field of text, such as a lot, a serial
-  number or a plant, a bracket only ends it if two digits follow. So `(10)A(B)` and `(10)A(1)` are
-  lots, `(10)A(05)1` has an unknown identifier, `(10)A(217` an unclosed one, and `(10) (21)7` an
-  empty lot.
+- Typed data ends at a space or an opening bracket. So `(10)A(1)` has an unknown identifier,
+  `(10)A(217` an unclosed one, and `(10)(B)` or `(10) (21)7` an empty lot.
 - A typed field that could be the rest of the text before it is rejected at its opening bracket.
   That's when no space comes before it or after its identifier, and both would fit in the earlier
   field. It's looked for last, after faulty fields and conflicts.
 - Spaces are inside a typed field's data unless `(` or the end comes next. The first is reported,
   before any other fault in that field but an earlier character that isn't ASCII. A tab isn't a space.
-- A typed group separator counts toward its field's size, so it makes a full field too long.
+- A group separator or a closing bracket in typed data counts toward its field's size, so it makes a
+  full field too long.

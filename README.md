@@ -45,14 +45,16 @@ brackets and then its data, with no group separators. Spaces may come between fi
 identifier and at the end, but not inside data. A position counts brackets and spaces too, and
 points at the opening bracket if a whole field is at fault.
 
-**Type a space after a lot, a serial number or other text** if a field follows. Text may itself
-contain brackets, so `(10)A1(21)7` could be one lot or two fields, and it's rejected:
+**Type a space after a lot, a serial number or other text** if a field follows. A label's lot may
+itself contain brackets, so `(10)A1(21)7` could be one lot or two fields, and it's rejected:
 
     $ out/meatlabel '(10)A1(21)7'
     scan 1 rejected at position 7: (21) could be part of (10) lot: if it's a new field, type a space before it
 
-A lot such as `A(B)` can be typed. Text that really has an opening bracket and then two digits, such
-as the lot `A1(21)7`, can only be scanned.
+**Typed data never holds a round bracket,** in any field. An opening bracket always begins an
+identifier, and a closing one in data is a wrong character. So a slip such as `(10)A1(7)270205` or
+`(10)A117)270205` is rejected, and a lot such as `A(B)` can only be scanned. Barcodes keep their
+brackets.
 
 **A weight has no check digit, so a mistyped one may be accepted.** `(3202)004657` for
 `(3202)004567` is just another weight, so compare the answer with the label. The same goes for a
@@ -154,7 +156,7 @@ And for every scan that's accepted:
   to the end of the scan. So none begins inside a lot number, and nothing is skipped but single
   separators and the scanner's prefix. Lots and serial numbers are shown exactly.
 - In typed text, each field has the identifier that's in its brackets, and nothing is skipped but
-  spaces.
+  spaces. No field's data holds a round bracket.
 - If a label with valid fields was typed correctly, its report is the one that its barcode would get.
   That holds for any spacing, and any brackets in its lots.
 - No field has two different values, and each is shown or repeats one that is.
@@ -211,7 +213,7 @@ Besides the two parts of a tally that are named above:
 - The reason that a rejection gives, including where a conflict's earlier field is.
 - That nothing crashes while a scan is numbered or a rejection is worded.
 - That a correctly typed label is accepted whenever its barcode is. The exceptions are under "Typing
-  in a label": no space after a field of text, and text that holds a bracket and then two digits.
+  in a label": no space after a field of text, and text that holds a round bracket.
 - Whether a second scan of a serial number, typed or not, is a repeat or differs. That decides
   whether it's `left out`, and so can decide the exit code.
 - The message for a scan that isn't counted, including which earlier scan it names.

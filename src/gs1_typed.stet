@@ -1,4 +1,5 @@
-// The rules for the text under a barcode, as the clerk types it. Only finding the fields differs.
+// The rules for the text under a barcode, as the clerk types it. Its fields are found by their
+// brackets, so their data can't hold any. The other rules are the same.
 part of gs1
 
 pub spec fn is_typed(scan: [u8]) -> Bool { scan.get(0) == '(' }
@@ -21,7 +22,7 @@ pub spec fn bracketed_at(text: [u8], start: Int) -> Int? {
   }
 }
 
-// How long the identifier's data may be, if it may hold brackets.
+// How long the identifier's data may be, if in a barcode it may hold brackets.
 pub spec fn longest_text(code: Int) -> Int? {
   match format_of(code) {
     some(:text(longest)) => longest
@@ -30,31 +31,22 @@ pub spec fn longest_text(code: Int) -> Int? {
   }
 }
 
-// A bracket and two digits are always taken for the start of a field.
-pub spec fn opens_field(text: [u8], at: Int) -> Bool {
-  text.get(at) == '('
-    and text.get(at + 1) is some('0'..='9')
-    and text.get(at + 2) is some('0'..='9')
-}
+// An opening bracket always begins an identifier.
+spec fn ends_data(text: [u8], at: Int) -> Bool { text.get(at) is none | some(' ' | '(') }
 
-pub spec fn ends_data(text: [u8], at: Int, code: Int) -> Bool {
-  byte = text.get(at) else return true
-  byte == ' ' or opens_field(text, at) or (byte == '(' and longest_text(code) is none)
-}
-
-pub spec fn data_end(text: [u8], at: Int, code: Int) -> Int {
+spec fn data_end(text: [u8], at: Int) -> Int {
   decreases text.size - at
-  claim at <= result <= max(at, text.size) and ends_data(text, result, code)
-  claim every index in at..result { not ends_data(text, index, code) }
+  claim at <= result <= max(at, text.size) and ends_data(text, result)
+  claim every index in at..result { not ends_data(text, index) }
 
-  if ends_data(text, at, code) { at } else { data_end(text, at + 1, code) }
+  if ends_data(text, at) { at } else { data_end(text, at + 1) }
 }
 
 // The field at `start` if its identifier is known and closed, whatever its data is.
 spec fn typed_at(text: [u8], start: Int) -> Field? {
   code = try bracketed_at(text, start)
   data_start = past_spaces(text, start + identifier_size(code) + 2)
-  Field { start, code, data_start, data: text[data_start..data_end(text, data_start, code)] }
+  Field { start, code, data_start, data: text[data_start..data_end(text, data_start)] }
 }
 
 // More of the field's data follows a space.
@@ -79,12 +71,23 @@ pub spec fn typed_fault(text: [u8], start: Int) -> Int {
   if field.has_space_inside(text) { field.end() } else { start }
 }
 
+// As `fault`, but a closing bracket is a wrong character in any field.
+pub spec fn Field.fault_if_typed(self, this_year: Int) -> Int? {
+  bracket = @data.find_where(byte => byte == ')') else return @fault(this_year)
+  min(bracket, @fault(this_year) else bracket)
+}
+
 // As `fields_from`.
 pub spec fn typed_fields_from(text: [u8], start: Int, this_year: Int) -> [Field] fails Fault {
   decreases text.size - start
+  claim if succeeds {
+    every field in result {
+      every byte in field.data { byte is not ('(' | ')') }
+    }
+  }
 
   field = typed_field_at(text, start) else fail Fault { at: typed_fault(text, start) }
-  if field.fault(this_year) is some(at) { fail Fault { at: field.data_start + at } }
+  if field.fault_if_typed(this_year) is some(at) { fail Fault { at: field.data_start + at } }
 
   next = past_spaces(text, field.end())
   if next >= text.size { [field] } else { [field] + typed_fields_from(text, next, this_year) }

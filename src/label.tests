@@ -212,7 +212,6 @@ test "typed text that could be one lot or two fields is rejected" {
 test "typed text needs no space where it can only be read one way" {
   expect decoded(each("(10)A (21)7", "(10)A(21) 7")) == "(10)A (21)7"
   expect decoded("(30)12(422)036(7007)270104(21)7") == "(30)12 (422)036 (7007)2027-01-04 (21)7"
-  expect decoded("(10)A(B) (21)(7)") == "(10)A(B) (21)(7)"
 
   // A lot holds 20 characters.
   expect decoded("(10)ABCDEFGHIJKLMNO(21)7").starts_with("position 20: (21) could be part of")
@@ -224,6 +223,27 @@ test "a fault or a conflict in typed text is reported before a second reading" {
   expect decoded("(10)A(05)1") == "position 6: unknown identifier (05)"
   expect decoded("(10)A(217") == "position 6: the identifier has no closing bracket"
   expect decoded("(10)A(21)7 (10)B") == "position 12: (10) lot differs from the one at position 1"
+}
+
+test "no kind of field can be typed with a round bracket anywhere in its data" {
+  for (code, data, _) in every_kind_of_field() {
+    for index in 0..data.size {
+      (before, after) = ("({code}){data[..index]}", data[index + 1..])
+      expect decoded("{before}){after}").starts_with("position {before.size + 1}: ")
+      expect decoded("{before}({after}").starts_with("position ")
+    }
+  }
+
+  expect decoded("(10)A(B) (21)(7)") == "position 6: expected the digits of an identifier"
+}
+
+test "a closing bracket in typed data is reported like any other wrong character" {
+  expect decoded("(10)A)" + each("", "#", "(21)7", " (21)7"))
+    == "position 6: (10) lot can't contain ')'"
+  expect decoded("(10)A#)") == "position 6: (10) lot can't contain '#'"
+  expect decoded("(10)A) B") == "position 7: (10) lot can't contain a space"
+  expect decoded("(10)" + "A)".repeat(11)).starts_with("position 1: (10) lot is too long")
+  expect decoded("(30)1)") == "position 6: (30) piece count needs a digit, not ')'"
 }
 
 test "a group separator is a wrong character in typed text" {

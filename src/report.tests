@@ -372,16 +372,16 @@ test "a field right after text of any size is rejected just if it would fit in i
 }
 
 // Every short lot that these pieces make, before each kind of neighbor.
-test "a typed lot with brackets is shown whole, or rejected if they look like an identifier" {
+test "a lot with brackets is shown whole if it's scanned, and rejected if it's typed" {
   pieces = ["", "A", "(", ")", "2", "(21)", "(20)01"]
   for number in 1..pieces.size.pow(4) {
     lot = [1, 7, 49, 343].map(place => pieces[number / place % 7]).join("")
     if lot.size > 20 { continue }  // No label has such a lot.
 
-    looks_split = ["(20", "(21", "(22"].any(opening => lot.contains(opening))
+    expect answer_to("10{lot}").ends_with(" {lot}\n")
     for after in ["", " (90)B", "(90) B"] {
       answer = answer_to("(10){lot}{after}")
-      if looks_split {
+      if lot.has('(') or lot.has(')') {
         expect answer.starts_with("position")
       } else {
         expect answer == answer_to("10{lot}" + if after == "" { "" } else { "\u{1d}90B" })

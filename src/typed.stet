@@ -6,6 +6,10 @@ import ./rejection { Rejection }
 
 const digits = ascii_set("0123456789")
 
+// An opening bracket always begins an identifier, or else a slip in one could turn a whole field
+// into part of a lot.
+const data_endings = ascii_set(" (")
+
 // The element has the identifier that's in brackets there, and then only spaces before its data.
 pub spec fn is_bracketed(text: [u8], element: Element) -> Bool {
   Element { identifier, start, data_start, end } = element
@@ -32,16 +36,8 @@ pub fn read(text: [u8], start: Size) -> Element {
 
   (identifier, after) = read_identifier(text, start)
   data_start = skip_spaces(text, after)
-  var end = data_start
-  while not ends_data(text, end, identifier) {
-    invariant data_start <= end <= text.size
-    invariant gs1.data_end(text, end, identifier.code)
-      == gs1.data_end(text, data_start, identifier.code)
-    decreases text.size - end
-
-    end += 1
-  }
-
+  rest = text[data_start..]
+  end = data_start + (rest.find_in(data_endings) else rest.size)
   element = Element { identifier, start, data_start, end }
 
   next = skip_spaces(text, end)
@@ -55,7 +51,7 @@ pub fn read(text: [u8], start: Size) -> Element {
 }
 
 // Whether `next` could just as well be the rest of `earlier`, as in (10)A(21)7, which is also how
-// the lot A(21)7 is printed. Any valid field's characters are allowed in text, and so are brackets.
+// the lot A(21)7 is printed. A barcode's text may hold brackets, and any valid field's characters.
 pub fn could_run_on(text: [u8], earlier: Element, next: Element) -> Bool {
   require earlier.end <= text.size, next.end <= text.size
   claim result == gs1.could_run_on(earlier.field_in(text), next.field_in(text))
@@ -93,17 +89,4 @@ fn read_identifier(text: [u8], start: Size) -> (Identifier, Size) {
   identifier = identifiers.spelled(written)
     else fail Rejection { at: start, problem: :unknown_identifier(written.utf8_lossy()) }
   (identifier, close + 1)
-}
-
-// A field of text may hold brackets, so there it takes two digits to make one an identifier's. It
-// needn't be known or closed, or else a slip in it would turn a whole field into part of a lot.
-fn ends_data(text: [u8], at: Size, identifier: Identifier) -> Bool {
-  claim result == gs1.ends_data(text, at, identifier.code)
-
-  match text.get(at) {
-    none | some(' ') => true
-    some('(') => identifier.longest_text() is none
-      or (text.get(at + 1) is some('0'..='9') and text.get(at + 2) is some('0'..='9'))
-    else => false
-  }
 }

@@ -43,10 +43,11 @@ test "an identifier has to be whole, known and closed" {
     == "position 1: expected the digits of an identifier"
 }
 
-test "text keeps a bracket unless two digits follow, and a number never does" {
-  lot = each("A(B)", "(B)", "A(1)", "A(", "A)", "A(1")
-  expect first("(10){lot}" + each("", "(21)7", " (21)7")) == "(10){lot}"
-  expect first("(7030)036A(B)") == "(7030)036A(B)"
+test "an opening bracket ends any field's data, whatever follows it" {
+  lot = each("A(B)", "A(1)", "A(", "A(1")
+  expect first("(10){lot}" + each("", "(21)7", " (21)7")) == "(10)A"
+  expect first("(10)(B)") == "position 1: (10) lot is too short: it has 0 characters, and needs 1"
+  expect first("(7030)036A(B)") == "(7030)036A"
   expect first(each("(10)A(05)1", "(10)A(217", "(10)A (B)")) == "(10)A"
   expect first("(30)12(B)") == "(30)12"
 }

@@ -57,10 +57,14 @@ seq 500000 | awk '{ printf "(01)90614141000411 (3202)004567 (10)L%s (21)%s\n", $
 grep -qx 'total: 500000 cases, 22835000\.00 lb' out
 grep -qx 'repeats: 500000' out
 
-# One typed line of a million fields, and one whose lot is ten million brackets.
+# One typed line of a million fields, and a lot of ten million of either bracket.
 yes '(3102)001250' | head -n 1000000 | tr -d '\n' | timeout 40 "$PROGRAM" > out
 [ "$(grep -c '12\.50 kg$' out)" = 1 ]
 code=0
-{ printf '(10)'; tr '0-9' '(' < long; } | timeout 40 "$PROGRAM" 2> err || code=$?
+{ printf '(10)'; tr '0-9' ')' < long; } | timeout 40 "$PROGRAM" 2> err || code=$?
 [ "$code" = 1 ]
 grep -q 'position 1: (10) lot is too long: it has 10,*000,*000 characters' err
+code=0
+{ printf '(10)'; tr '0-9' '(' < long; } | timeout 40 "$PROGRAM" 2> err || code=$?
+[ "$code" = 1 ]
+grep -q 'position 1: (10) lot is too short: it has 0 characters' err

@@ -102,14 +102,14 @@ proof fn valid_is_plain(field: Field, this_year: Int) {
 
 proof fn begins_as_typed(text: [u8], field: Field, next: Int) {
   require is_typed_at(text, field, next), is_plain(field)
-  claim gs1.bracketed_at(text, field.start) == field.code and gs1.opens_field(text, field.start)
+  claim gs1.bracketed_at(text, field.start) == field.code
   claim gs1.past_spaces(text, field.start + gs1.identifier_size(field.code) + 2) == field.data_start
 }
 
 // If a field is read as shorter than it is, whatever is read next could be part of it.
 proof fn a_split_is_noticed(text: [u8], field: Field, next: Int, first: Field) {
   require is_typed_at(text, field, next), is_plain(field)
-  require next == text.size or gs1.opens_field(text, next)
+  require next == text.size or text.get(next) == '('
   require gs1.typed_field_at(text, field.start) == first
 
   after = gs1.past_spaces(text, first.end())
