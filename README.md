@@ -116,6 +116,11 @@ exit code is as above. A tally that can't be written is a failed write too.
 **A case with no serial number is counted each time it's scanned.** Two cases can weigh the same, so
 it's never taken for a repeat. `without serial number` says how many counted cases that applies to.
 
+**Each counted scan is one case, and scans are never joined or split.** A label's barcode in pounds
+and its barcode in kilograms can count as two cases, and two like scans that lost the line ending
+between them can count as one. The text can't settle either. So scan just one barcode on each case.
+If its lot or dates are in another barcode, type the whole label on one line instead.
+
 ## Identifiers
 
 | For | Identifiers |

@@ -814,6 +814,28 @@ test "a tally reads a pipe even if its output goes to a terminal" with scenarios
   })
 }
 
+test "each counted scan is one case, and scans are never joined or split" with scenarios {
+  (pounds, kilograms) = ("01906141410004113202004567", "01906141410004113102002072")
+  input = "{pounds}\n{kilograms}\n{pounds}{pounds}\n"
+  with_tool(() => {
+    expect run_command("--tally lb", input: input) == CommandResult {
+      stdout: """
+        scan 1 counted: 90614141000411, 45.67 lb
+        scan 2 counted: 90614141000411, 20.72 kg
+        scan 3 counted: 90614141000411, 45.67 lb
+
+        product 90614141000411: 3 cases, 91.34 lb + 20.72 kg
+          no lot: 3 cases, 91.34 lb + 20.72 kg
+        total: 3 cases, 91.34 lb + 20.72 kg
+        without serial number: 3
+        repeats: 0
+        left out: 0
+
+        """,
+    }
+  })
+}
+
 // Generated deliveries have few choices for each field, so that their cases often overlap.
 table Meat | number: Str {
   beef     | "09506000134352"
