@@ -324,7 +324,7 @@ fn Printed.could_hold(self, next: Str) -> Bool {
 
 fn expect_types_back(samples: [(Sample, Spacing)]) {
   var text = "", barcode = "", seen = Set<Text>(), previous: Printed? = none
-  var has_inner_identifier = false, doubts = List<Int>()
+  var has_inner_bracket = false, doubts = List<Int>()
   for (sample, spacing) in samples {
     field = print(sample)
     if not seen.add("{field.code.first_bytes(3)}") { continue }
@@ -334,7 +334,7 @@ fn expect_types_back(samples: [(Sample, Spacing)]) {
       doubts.push(text.size + 1)
     }
 
-    if field.data.contains("(21") { has_inner_identifier = true }
+    if field.data.has('(') or field.data.has(')') { has_inner_bracket = true }
     text.add(typed)
     barcode.add("{field.code}{field.data}\u{1d}")
     previous = field
@@ -343,8 +343,8 @@ fn expect_types_back(samples: [(Sample, Spacing)]) {
   (answer, scanned) = (answer_to(text), answer_to(barcode))
   if answer.starts_with("scan 1") { expect answer == scanned }
 
-  // An identifier inside a lot is taken for a field, which may be faulty in any way.
-  if has_inner_identifier or scanned.starts_with("position") {
+  // A bracket inside a lot is taken for the start of a field, which may be faulty in any way.
+  if has_inner_bracket or scanned.starts_with("position") {
     expect answer.starts_with("position")
   } else if doubts.first() is some(position) {
     expect answer.starts_with("position {position}: ") and answer.contains("could be part of")
@@ -358,6 +358,11 @@ test "a typed label gets its barcode's report, unless it can be read in two ways
   more: List<(Sample, Spacing)>,
 ) {
   expect_types_back([first] + more)
+}
+
+test "a full serial number that ends in part of an identifier can't be typed" {
+  expect answer_to("(21)172701043102001250(2")
+    == "position 23: the identifier has no closing bracket"
 }
 
 // Generated labels seldom have a field right after a short text.
