@@ -176,6 +176,19 @@ test "only a whole byte-order mark is dropped, and only at the start" with scena
   })
 }
 
+test "after the byte-order mark, a character that isn't ASCII is rejected" with scenarios {
+  input = "\u{feff}10A\n10ABCDEFGHIJKLMNOPQRSß\n\u{feff}10B\n"
+  with_tool(() => {
+    expect run_command("", input: input) == CommandResult {
+      exit_code: 1,
+      stdout: lot_report(1, "A"),
+      stderr: "scan 2 rejected at position 22: "
+        + "(10) lot can't contain a character that isn't ASCII\n"
+        + "scan 3 rejected at position 1: expected the digits of an identifier\n",
+    }
+  })
+}
+
 test "an argument is never split" with scenarios {
   with_tool(() => {
     expect run_command("'10A\r10B'") == CommandResult {
@@ -254,6 +267,84 @@ test "a case of beef, as in the README" with scenarios {
 
 
         """,
+    }
+  })
+}
+
+test "a label may trace its meat, and a range of dates can't run backward" with scenarios {
+  traced = "7007261230270102\u{1d}7006270103\u{1d}422036\u{1d}423036554\u{1d}7030276BY-123\u{1d}"
+    + "7031840244\u{1d}251DE0912345678\u{1d}410629104150021311991231"
+  with_tool(() => {
+    expect run_command("", input: "{traced}\n7007270102270101\n") == CommandResult {
+      exit_code: 1,
+      stdout: """
+        scan 1
+          (7007) slaughter date         2026-12-30 to 2027-01-02
+          (7006) first freeze date      2027-01-03
+          (422)  country of origin      036
+          (423)  first processed in     036, 554
+          (7030) slaughterhouse         BY-123 (country 276)
+          (7031) processor              244 (country 840)
+          (251)  source animal          DE0912345678
+          (410)  ship to                6291041500213
+          (11)   production date        1999-12-31
+
+
+        """,
+      stderr: "scan 2 rejected at position 11: "
+        + "(7007) slaughter date has a range that ends before it begins\n",
+    }
+  })
+}
+
+test "a scanner may send a GS1 prefix and single spare separators" with scenarios {
+  input = "]d2\u{1d}3102001250\u{1d}10A\u{1d}\n]C03102001250\n10A\u{1d}\u{1d}217\n]e03205123456\n"
+  with_tool(() => {
+    expect run_command("", input: input) == CommandResult {
+      exit_code: 1,
+      stdout: """
+        scan 1
+          (3102) net weight             12.50 kg
+          (10)   lot                    A
+
+        scan 4
+          (3205) net weight             1.23456 lb
+
+
+        """,
+      stderr: "scan 2 rejected at position 1: "
+        + "the scanner's prefix isn't that of a barcode with GS1 element strings\n"
+        + "scan 3 rejected at position 5: expected the digits of an identifier\n",
+    }
+  })
+}
+
+test "a repeated field is shown once, unless it differs" with scenarios {
+  scans = "'3012\u{1d}3102001250300012\u{1d}3102001250' 31020012503103012500 '10A\u{1d}10B\u{1d}05'"
+  with_tool(() => {
+    expect run_command(scans) == CommandResult {
+      exit_code: 1,
+      stdout: """
+        scan 1
+          (30)   piece count            12
+          (3102) net weight             12.50 kg
+
+
+        """,
+      stderr: "scan 2 rejected at position 11: "
+        + "(3103) net weight differs from the one at position 1\n"
+        + "scan 3 rejected at position 9: unknown identifier (05)\n",
+    }
+  })
+}
+
+test "a scanned lot that's too long may lack a separator" with scenarios {
+  with_tool(() => {
+    expect run_command("10ABCDEFGHIJKLMNOPQRST 10ABCDEFGHIJKLMNOPQRSTU") == CommandResult {
+      exit_code: 1,
+      stdout: lot_report(1, "ABCDEFGHIJKLMNOPQRST"),
+      stderr: "scan 2 rejected at position 1: (10) lot is too long: it has 21 characters, "
+        + "and holds at most 20 (is a group separator missing?)\n",
     }
   })
 }
@@ -364,6 +455,36 @@ test "a case that differs from the one with its serial number is left out" with 
         scan 5 not counted: has the serial number of scan 3, but differs
         scan 6 not counted: no product
         scan 7 not counted: has the serial number of scan 3, but differs
+
+        """,
+    }
+  })
+}
+
+test "a repeat has to match even in a field that the tally doesn't use" with scenarios {
+  scans = [
+    "01906141410004113202004567251A\u{1d}211",
+    "(21)1 (251)A (3202)004567 (01)90614141000411",
+    "01906141410004113202004567251B\u{1d}211",
+  ]
+
+  with_tool(() => {
+    expect run_command("--tally lb", input: scans.join("\n") + "\n") == CommandResult {
+      exit_code: 1,
+      stdout: """
+        scan 1 counted: 90614141000411, 45.67 lb
+
+        product 90614141000411: 1 case, 45.67 lb
+          no lot: 1 case, 45.67 lb
+        total: 1 case, 45.67 lb
+        without serial number: 0
+        repeats: 1
+        left out: 1
+
+        """,
+      stderr: """
+        scan 2 not counted: repeats scan 1
+        scan 3 not counted: has the serial number of scan 1, but differs
 
         """,
     }
@@ -482,6 +603,27 @@ test "a tally needs one unit, kg or lb" with scenarios {
     scan = "019061414100041131020010003202002205"
     expect run_command("--tally kg --tally lb {scan}") == run_command("--tally lb {scan}")
     expect run_command("--tally oz --tally lb {scan}").exit_code == 2
+  })
+}
+
+test "the last --tally gives the unit, even if a case weighs zero in it" with scenarios {
+  input = "019061414100041131000000013200000000\n019061414100041131020010003202002205\n"
+  with_tool(() => {
+    expect run_command("--tally kg --tally lb", input: input) == CommandResult {
+      exit_code: 1,
+      stdout: """
+        scan 2 counted: 90614141000411, 22.05 lb
+
+        product 90614141000411: 1 case, 22.05 lb
+          no lot: 1 case, 22.05 lb
+        total: 1 case, 22.05 lb
+        without serial number: 1
+        repeats: 0
+        left out: 1
+
+        """,
+      stderr: "scan 1 not counted: zero weight\n",
+    }
   })
 }
 
@@ -631,6 +773,33 @@ test "a barcode's lot may hold brackets, and a typed one may not" with scenarios
       stderr: "scan 1 rejected at position 9: (10) lot can't contain ')'\n"
         + "scan 3 rejected at position 7: (21) could be part of (10) lot: "
         + "if it's a new field, type a space before it\n",
+    }
+  })
+}
+
+test "a typed field is ambiguous just if it fits, and only a scan may hold a bracket"
+    with scenarios {
+  texts = "'(10)ABCDEFGHIJKLMNO(21)7' '(10)ABCDEFGHIJKLMNO(21)77' '(10)A(21) 7' '(7030)840A)'"
+  with_tool(() => {
+    expect run_command("{texts} '7030840A)'") == CommandResult {
+      exit_code: 1,
+      stdout: """
+        scan 2
+          (10)   lot                    ABCDEFGHIJKLMNO
+          (21)   serial number          77
+
+        scan 3
+          (10)   lot                    A
+          (21)   serial number          7
+
+        scan 5
+          (7030) slaughterhouse         A) (country 840)
+
+
+        """,
+      stderr: "scan 1 rejected at position 20: (21) could be part of (10) lot: "
+        + "if it's a new field, type a space before it\n"
+        + "scan 4 rejected at position 11: (7030) slaughterhouse can't contain ')'\n",
     }
   })
 }
