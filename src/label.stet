@@ -8,6 +8,7 @@ import ./rejection { Rejection }
 import ./typed
 import ./values { Value }
 import ./weight
+import ./barcode
 
 pub data Field { element: Element, value: Value }
 
@@ -18,7 +19,7 @@ spec fn is_faithful(scan: [u8], field: Field) -> Bool {
   is_in_place = if gs1.is_typed(scan) {
     typed.is_bracketed(scan, field.element)
   } else {
-    elements.is_delimited(scan, field.element)
+    barcode.is_delimited(scan, field.element)
   }
 
   is_in_place and values.is_true_to_scan(scan, field.element, field.value)
@@ -129,7 +130,7 @@ fn read_fields(scan: [u8], this_year: Year) -> List<Field> {
   claim if fails rejection { whole fails fault and fault.at == rejection.at }
 
   is_typed = elements.is_typed(scan)
-  var fields = List<Field>(), at = elements.first_start(scan)
+  var fields = List<Field>(), at = barcode.first_start(scan)
   loop {
     spec rest = gs1.rest_from(scan, at, this_year)
 
@@ -139,12 +140,12 @@ fn read_fields(scan: [u8], this_year: Year) -> List<Field> {
     invariant if rest succeeds { whole == fields.map(field => field.as_scanned(scan)) + rest }
     invariant if rest fails fault { whole fails fault }
 
-    element = if is_typed { typed.read(scan, at) } else { elements.read(scan, at) }
+    element = if is_typed { typed.read(scan, at) } else { barcode.read(scan, at) }
     fields.push(Field { element, value: values.read(scan, element, this_year) })
     at = if is_typed {
       typed.skip_spaces(scan, element.end)
     } else {
-      elements.skip_separator(scan, element.end)
+      barcode.skip_separator(scan, element.end)
     }
 
     if at == scan.size { return fields }
