@@ -1,8 +1,10 @@
-// Finds where a field begins and ends in a barcode's text, as the scanner sends it.
+// Reads a barcode's text, as the scanner sends it. Its identifiers say where its fields end.
+import time { Year }
 import ./elements { Element }
 import ./gs1
 import ./identifiers { Identifier }
 import ./rejection { Rejection }
+import ./values { Field }
 
 // The ASCII group separator, which is what a scanner sends for a barcode's FNC1.
 const separator: u8 = 0x1d
@@ -11,9 +13,52 @@ const separator: u8 = 0x1d
 // Code and GS1 DotCode.
 const symbology_prefixes: List<Text> = ["]C1", "]e0", "]d2", "]Q3", "]J1"]
 
+// The element has the identifier that the scan spells there, and ends where GS1 says that it does.
+pub spec fn is_delimited(scan: [u8], element: Element) -> Bool {
+  Element { identifier, start, data_start, end } = element
+  if not start + 2 <= data_start < end <= scan.size { return false }
+
+  ends_right = match gs1.predefined_size(value_of_digits(scan[start..start + 2], 10)) {
+    some(size) => end == start + size
+    none => end == scan.size or scan[end] == 0x1d
+  }
+
+  ends_right
+    and scan[start..data_start].parse_digits(10) == identifier.code
+    and data_start - start == gs1.identifier_size(identifier.code)
+    and every at in data_start..end { scan[at] != 0x1d }
+}
+
+// Returns all of the scan's fields, repeats included, or fails with a Rejection.
+pub fn read_fields(scan: [u8], this_year: Year) -> List<Field> {
+  spec whole = gs1.fields_from(scan, gs1.first_start(scan), this_year)
+  claim if succeeds { whole == result.map(field => field.as_scanned(scan)) }
+  claim if fails rejection { whole fails fault and fault.at == rejection.at }
+  claim if succeeds {
+    every field in result {
+      is_delimited(scan, field.element)
+        and values.is_true_to_scan(scan, field.element, field.value)
+        and field.value.is_read_from(field.as_scanned(scan), this_year)
+    }
+  }
+
+  var fields = List<Field>(), at = first_start(scan)
+  loop {
+    spec rest = gs1.fields_from(scan, at, this_year)
+
+    invariant if rest succeeds { whole == fields.map(field => field.as_scanned(scan)) + rest }
+    invariant if rest fails fault { whole fails fault }
+
+    element = read_element(scan, at)
+    fields.push(Field { element, value: values.read(scan, element, this_year) })
+    at = skip_separator(scan, element.end)
+    if at == scan.size { return fields }
+  }
+}
+
 // Returns where the first element begins. Some scanners send the barcode's opening FNC1 as a
 // separator.
-pub fn first_start(scan: [u8]) -> Size {
+fn first_start(scan: [u8]) -> Size {
   claim if succeeds { result == gs1.first_start(scan) and result <= scan.size }
   claim if succeeds {
     result == gs1.past_separator(scan, if scan.get(0) == ']' { 3 } else { 0 })
@@ -33,24 +78,8 @@ pub fn first_start(scan: [u8]) -> Size {
   skip_separator(scan, prefix.size)
 }
 
-// The element has the identifier that the scan spells there, and ends where GS1 says that it does.
-pub spec fn is_delimited(scan: [u8], element: Element) -> Bool {
-  Element { identifier, start, data_start, end } = element
-  if not start + 2 <= data_start < end <= scan.size { return false }
-
-  ends_right = match gs1.predefined_size(value_of_digits(scan[start..start + 2], 10)) {
-    some(size) => end == start + size
-    none => end == scan.size or scan[end] == 0x1d
-  }
-
-  ends_right
-    and scan[start..data_start].parse_digits(10) == identifier.code
-    and data_start - start == gs1.identifier_size(identifier.code)
-    and every at in data_start..end { scan[at] != 0x1d }
-}
-
 // Reads the element that begins at `start`.
-pub fn read(scan: [u8], start: Size) -> Element {
+pub fn read_element(scan: [u8], start: Size) -> Element {
   require start <= scan.size
   claim if succeeds { result.start == start and is_delimited(scan, result) }
   claim if succeeds { gs1.field_at(scan, start) == result.field_in(scan) }
@@ -65,13 +94,16 @@ pub fn read(scan: [u8], start: Size) -> Element {
   reach = if identifier.kind.length is :fixed(exact) { rest.first_items(exact) } else { rest }
   end = data_start + reach.find_or_end(separator)
   element = Element { identifier, start, data_start, end }
-  element.check_size(scan)
+  element.check_size(scan) catch Rejection { at, problem: :too_long(_, size, longest) } {
+    fail Rejection { at, problem: :unseparated(identifier, size, longest) }
+  }
+
   element
 }
 
 // Returns where the next element begins. GS1 asks readers to tolerate one separator after any
 // element, even one that doesn't need it.
-pub fn skip_separator(scan: [u8], at: Size) -> Size {
+fn skip_separator(scan: [u8], at: Size) -> Size {
   if scan.get(at) == separator { at + 1 } else { at }
 }
 

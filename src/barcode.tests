@@ -1,6 +1,6 @@
 // Returns the first field of the scan, or why it's rejected.
 fn first(scan: Str) -> Text {
-  element = read(scan, 0) catch rejection { return rejection.message() }
+  element = read_element(scan, 0) catch rejection { return rejection.message() }
   "{element.identifier.text()}{element.data_in(scan).utf8_lossy()}"
 }
 

@@ -1,8 +1,7 @@
 // Picks out what a tally needs from a decoded scan.
 import time { Date }
 import ./identifiers { Kind }
-import ./label { Field }
-import ./values { Value }
+import ./values { Field, Value }
 import ./weight { Unit, Weight }
 
 // Why a decoded scan isn't counted.

@@ -1,3 +1,5 @@
+import ./label
+
 const beef = "0190614141000411"
 const pallet = "00376104250021234569"
 

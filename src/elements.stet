@@ -10,9 +10,6 @@ pub data Element { identifier: Identifier, start: Size, data_start: Size, end: S
 
 pub fn Element.data_in(self, scan: [u8]) -> [u8] { scan[@data_start..@end] }
 
-// Whether it's the text under a barcode, which typed.stet reads, and not the barcode's own.
-pub fn is_typed(scan: [u8]) -> Bool { scan.get(0) == '(' }
-
 // The element as GS1's rules see it.
 pub spec fn Element.field_in(self, scan: [u8]) -> gs1.Field {
   data = if @end <= scan.size { scan[@data_start..@end] } else { [] }
@@ -34,7 +31,7 @@ pub fn Element.check_size(self, scan: [u8]) {
 
   @check_ascii(scan)
   problem: Problem = if size > longest {
-    :too_long(@identifier, size, longest, is_typed(scan))
+    :too_long(@identifier, size, longest)
   } else {
     :too_short(@identifier, size, shortest)
   }

@@ -2,28 +2,13 @@
 part proofs/label
 
 import time { Year }
+import ./barcode
 import ./elements { Element }
 import ./gs1
 import ./rejection { Rejection }
 import ./typed
-import ./values { Value }
+import ./values { Field }
 import ./weight
-import ./barcode
-
-pub data Field { element: Element, value: Value }
-
-// The field as GS1's rules see it.
-pub spec fn Field.as_scanned(self, scan: [u8]) -> gs1.Field { @element.field_in(scan) }
-
-spec fn is_faithful(scan: [u8], field: Field) -> Bool {
-  is_in_place = if gs1.is_typed(scan) {
-    typed.is_bracketed(scan, field.element)
-  } else {
-    barcode.is_delimited(scan, field.element)
-  }
-
-  is_in_place and values.is_true_to_scan(scan, field.element, field.value)
-}
 
 spec fn are_rivals(a: Field, b: Field) -> Bool {
   gs1.are_rivals(a.element.identifier.code, b.element.identifier.code)
@@ -45,6 +30,16 @@ spec fn is_covered_by(scan: [u8], fields: [gs1.Field]) -> Bool {
     and adjoins(scan, if scan.get(0) == ']' { 3 } else { 0 }, fields[0].start)
     and (every i in 1..fields.size { adjoins(scan, fields[i - 1].end(), fields[i].start) })
     and adjoins(scan, fields[fields.size - 1].end(), scan.size)
+}
+
+spec fn is_faithful(scan: [u8], field: Field) -> Bool {
+  is_in_place = if gs1.is_typed(scan) {
+    typed.is_bracketed(scan, field.element)
+  } else {
+    barcode.is_delimited(scan, field.element)
+  }
+
+  is_in_place and values.is_true_to_scan(scan, field.element, field.value)
 }
 
 // Returns the scan's fields in order, each once, or fails with a Rejection.
@@ -102,76 +97,21 @@ pub fn decode(scan: [u8], this_year: Year) -> List<Field> {
     }
   }
 
-  fields = read_fields(scan, this_year)
+  is_typed = typed.is_typed(scan)
+  fields = if is_typed {
+    typed.read_fields(scan, this_year)
+  } else {
+    barcode.read_fields(scan, this_year)
+  }
+
   proof fields_adjoin(scan, gs1.first_start(scan), this_year)
   proof values_compare_as_data(scan, this_year, fields)
   proof weights_compare_as_data(scan, this_year, fields)
   proof repeats_follow_the_rules(scan, this_year, fields, fields.size)
   shown = without_repeats(fields)
-  if elements.is_typed(scan) { check_one_reading(scan, fields) }
+  if is_typed { typed.check_one_reading(scan, fields) }
   shown
 }
-
-fn read_fields(scan: [u8], this_year: Year) -> List<Field> {
-  claim if succeeds {
-    adjoins(scan, if scan.get(0) == ']' { 3 } else { 0 }, gs1.first_start(scan))
-  }
-
-  claim if succeeds {
-    every field in result { is_faithful(scan, field) }
-  }
-
-  spec whole = gs1.all_fields(scan, this_year)
-  claim if succeeds { whole == result.map(field => field.as_scanned(scan)) }
-  claim if succeeds {
-    every field in result { field.value.is_read_from(field.as_scanned(scan), this_year) }
-  }
-
-  claim if fails rejection { whole fails fault and fault.at == rejection.at }
-
-  is_typed = elements.is_typed(scan)
-  var fields = List<Field>(), at = barcode.first_start(scan)
-  loop {
-    spec rest = gs1.rest_from(scan, at, this_year)
-
-    invariant if is_typed { scan.get(at) == '(' }
-    invariant every field in fields { is_faithful(scan, field) }
-    invariant every field in fields { field.value.is_read_from(field.as_scanned(scan), this_year) }
-    invariant if rest succeeds { whole == fields.map(field => field.as_scanned(scan)) + rest }
-    invariant if rest fails fault { whole fails fault }
-
-    element = if is_typed { typed.read(scan, at) } else { barcode.read(scan, at) }
-    fields.push(Field { element, value: values.read(scan, element, this_year) })
-    at = if is_typed {
-      typed.skip_spaces(scan, element.end)
-    } else {
-      barcode.skip_separator(scan, element.end)
-    }
-
-    if at == scan.size { return fields }
-  }
-}
-
-// Typed text that two different labels could have is rejected, since either guess may be wrong.
-fn check_one_reading(scan: [u8], fields: [Field]) {
-  proved require every field in fields { field.element.end <= scan.size }
-  spec scanned = fields.map(field => field.as_scanned(scan))
-  claim succeeds == (gs1.first_in_doubt(scanned) is none)
-  claim if fails rejection {
-    gs1.first_in_doubt(scanned) is some(index) and rejection.at == scanned[index].start
-  }
-
-  for index in 1..fields.size {
-    invariant every done in 0..index { not gs1.is_in_doubt(scanned, done) }
-
-    (earlier, next) = (fields[index - 1].element, fields[index].element)
-    if typed.could_run_on(scan, earlier, next) {
-      fail Rejection { at: next.start, problem: :ambiguous(next.identifier, earlier.identifier) }
-    }
-  }
-}
-
-fn Field.subject(self) -> Int { @element.identifier.subject() }
 
 // Whether they give one weight in kilograms and in pounds, and can't both be right.
 fn contradict(a: Field, b: Field) -> Bool {
@@ -185,8 +125,9 @@ fn contradict(a: Field, b: Field) -> Bool {
   }
 }
 
-fn Field.conflict_with(self, earlier: Field) -> Rejection {
-  Rejection { at: @element.start, problem: :conflict(@element.identifier, earlier.element.start) }
+fn conflict(field: Field, earlier: Field) -> Rejection {
+  Element { identifier, start, .. } = field.element
+  Rejection { at: start, problem: :conflict(identifier, earlier.element.start) }
 }
 
 // GS1 lets a field be repeated with the same value. With another, nobody can tell which is right,
@@ -240,9 +181,9 @@ fn without_repeats(fields: [Field]) -> List<Field> {
     }
 
     if kept.first_where(other => other.subject() == field.subject()) is some(earlier) {
-      if earlier.value != field.value { fail field.conflict_with(earlier) }
+      if earlier.value != field.value { fail conflict(field, earlier) }
     } else if kept.first_where(other => contradict(other, field)) is some(earlier) {
-      fail field.conflict_with(earlier)
+      fail conflict(field, earlier)
     } else {
       kept.push(field)
     }

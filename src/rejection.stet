@@ -11,7 +11,8 @@ pub type Problem =
   | unclosed_identifier
   | unknown_identifier(digits: Text)
   | too_short(Identifier, size: Int, shortest: Int)
-  | too_long(Identifier, size: Int, longest: Int, is_typed: Bool)
+  | too_long(Identifier, size: Int, longest: Int)
+  | unseparated(Identifier, size: Int, longest: Int)  // too long, in a barcode
   | not_a_digit(Identifier, found: u8)
   | bad_character(Identifier, found: u8)
   | bad_check_digit(Identifier, found: Int, expected: Int)
@@ -32,10 +33,9 @@ fn Problem.message(self) -> Text {
     :unknown_identifier(digits) => "unknown identifier ({digits})"
     :too_short(identifier, size, shortest) =>
       "{name(identifier)} is too short: it has {characters(size)}, and needs {shortest}"
-    :too_long(
-      identifier, size, longest, is_typed,
-    ) => "{name(identifier)} is too long: it has {characters(size)}, and holds at most {longest}"
-      + if is_typed { "" } else { " (is a group separator missing?)" }
+    :too_long(identifier, size, longest) => too_long(identifier, size, longest)
+    :unseparated(identifier, size, longest) =>
+      "{too_long(identifier, size, longest)} (is a group separator missing?)"
     :not_a_digit(identifier, found) => "{name(identifier)} needs a digit, not {describe(found)}"
     :bad_character(identifier, found) => "{name(identifier)} can't contain {describe(found)}"
     :bad_check_digit(identifier, found, expected) =>
@@ -48,6 +48,10 @@ fn Problem.message(self) -> Text {
       "{identifier.text()} could be part of {name(earlier)}: if it's a new field, type a space "
         + "before it"
   }
+}
+
+fn too_long(identifier: Identifier, size: Int, longest: Int) -> Text {
+  "{name(identifier)} is too long: it has {characters(size)}, and holds at most {longest}"
 }
 
 fn name(identifier: Identifier) -> Text { "{identifier.text()} {identifier.kind.title}" }

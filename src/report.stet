@@ -2,8 +2,8 @@
 import time
 import ./gs1
 import ./identifiers
-import ./label { Field }
-import ./values
+import ./label
+import ./values { Field }
 
 const identifier_width = 6
 const title_width = 22

@@ -2,7 +2,7 @@
 import time
 import ./amount { Amount }
 import ./cases { Case, Deadline, Refusal, deadline_kinds }
-import ./label { Field }
+import ./values { Field }
 import ./weight { Unit }
 
 // `deadlines` has the earliest date for each of deadline_kinds.

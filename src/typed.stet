@@ -1,14 +1,20 @@
-// Finds where a field begins and ends in the text under a barcode, as the clerk types it.
+// Reads the text under a barcode, as the clerk types it. All that's different about it is here:
+// - It begins with an opening bracket, and each identifier is in round brackets.
+// - Spaces may come around a field's data, and there are no group separators.
+// - Its data never holds a round bracket, or else a slip in an identifier could turn a whole field
+//   into part of a lot. An opening one ends the data, and a closing one is a wrong character.
+// - A barcode's data may hold brackets, so some text could be either of two labels. It's rejected.
+import time { Year }
 import ./elements { Element }
 import ./gs1
 import ./identifiers { Identifier }
 import ./rejection { Rejection }
+import ./values { Field, Value }
 
 const digits = ascii_set("0123456789")
-
-// An opening bracket always begins an identifier, or else a slip in one could turn a whole field
-// into part of a lot.
 const data_endings = ascii_set(" (")
+
+pub fn is_typed(scan: [u8]) -> Bool { scan.get(0) == '(' }
 
 // The element has the identifier that's in brackets there, and then only spaces before its data.
 pub spec fn is_bracketed(text: [u8], element: Element) -> Bool {
@@ -21,8 +27,37 @@ pub spec fn is_bracketed(text: [u8], element: Element) -> Bool {
     and every at in close + 1..data_start { text[at] == ' ' }
 }
 
+// Returns all of the text's fields, repeats included, or fails with a Rejection.
+pub fn read_fields(text: [u8], this_year: Year) -> List<Field> {
+  require is_typed(text)
+  spec whole = gs1.typed_fields_from(text, 0, this_year)
+  claim if succeeds { whole == result.map(field => field.as_scanned(text)) }
+  claim if fails rejection { whole fails fault and fault.at == rejection.at }
+  claim if succeeds {
+    every field in result {
+      is_bracketed(text, field.element)
+        and values.is_true_to_scan(text, field.element, field.value)
+        and field.value.is_read_from(field.as_scanned(text), this_year)
+    }
+  }
+
+  var fields = List<Field>(), at: Size = 0
+  loop {
+    spec rest = gs1.typed_fields_from(text, at, this_year)
+
+    invariant text.get(at) == '('
+    invariant if rest succeeds { whole == fields.map(field => field.as_scanned(text)) + rest }
+    invariant if rest fails fault { whole fails fault }
+
+    element = read_element(text, at)
+    fields.push(Field { element, value: read_value(text, element, this_year) })
+    at = skip_spaces(text, element.end)
+    if at == text.size { return fields }
+  }
+}
+
 // Reads the element whose opening bracket is at `start`.
-pub fn read(text: [u8], start: Size) -> Element {
+fn read_element(text: [u8], start: Size) -> Element {
   require text.get(start) == '('
   claim if succeeds { result.start == start and is_bracketed(text, result) }
   claim if succeeds {
@@ -50,19 +85,29 @@ pub fn read(text: [u8], start: Size) -> Element {
   element
 }
 
-// Whether `next` could just as well be the rest of `earlier`, as in (10)A(21)7, which is also how
-// the lot A(21)7 is printed. A barcode's text may hold brackets, and any valid field's characters.
-pub fn could_run_on(text: [u8], earlier: Element, next: Element) -> Bool {
-  require earlier.end <= text.size, next.end <= text.size
-  claim result == gs1.could_run_on(earlier.field_in(text), next.field_in(text))
+// As `values.read`, but a closing bracket is a wrong character in any field.
+fn read_value(text: [u8], element: Element, this_year: Year) -> Value {
+  require element.end <= text.size
+  proved require gs1.allows_size(element.identifier.code, element.end - element.data_start)
+  spec fault = element.field_in(text).fault_if_typed(this_year)
+  claim if succeeds {
+    fault is none and result == values.read(text, element, this_year)
+  }
 
-  longest = earlier.identifier.longest_text() else return false
-  next.start == earlier.end
-    and next.data_start == next.start + next.identifier.text().size
-    and next.end - earlier.data_start <= longest
+  claim if fails rejection { fault == rejection.at - element.data_start }
+
+  bracket = element.data_in(text).find(')') else return values.read(text, element, this_year)
+  at = element.data_start + bracket
+
+  // An earlier fault comes first, and a field of digits has its own words for this one.
+  _ = values.read(text, element, this_year) catch rejection {
+    if rejection.at <= at { fail rejection }
+  }
+
+  fail Rejection { at, problem: :bad_character(element.identifier, ')') }
 }
 
-pub fn skip_spaces(text: [u8], at: Size) -> Size {
+fn skip_spaces(text: [u8], at: Size) -> Size {
   require at <= text.size
   claim result == gs1.past_spaces(text, at)
 
@@ -89,4 +134,35 @@ fn read_identifier(text: [u8], start: Size) -> (Identifier, Size) {
   identifier = identifiers.spelled(written)
     else fail Rejection { at: start, problem: :unknown_identifier(written.utf8_lossy()) }
   (identifier, close + 1)
+}
+
+// Typed text that two different labels could have is rejected, since either guess may be wrong.
+pub fn check_one_reading(scan: [u8], fields: [Field]) {
+  proved require every field in fields { field.element.end <= scan.size }
+  spec scanned = fields.map(field => field.as_scanned(scan))
+  claim succeeds == (gs1.first_in_doubt(scanned) is none)
+  claim if fails rejection {
+    gs1.first_in_doubt(scanned) is some(index) and rejection.at == scanned[index].start
+  }
+
+  for index in 1..fields.size {
+    invariant every done in 0..index { not gs1.is_in_doubt(scanned, done) }
+
+    (earlier, next) = (fields[index - 1].element, fields[index].element)
+    if could_run_on(scan, earlier, next) {
+      fail Rejection { at: next.start, problem: :ambiguous(next.identifier, earlier.identifier) }
+    }
+  }
+}
+
+// Whether `next` could just as well be the rest of `earlier`, as in (10)A(21)7, which is also how
+// the lot A(21)7 is printed. A barcode's text may hold brackets, and any valid field's characters.
+fn could_run_on(text: [u8], earlier: Element, next: Element) -> Bool {
+  require earlier.end <= text.size, next.end <= text.size
+  claim result == gs1.could_run_on(earlier.field_in(text), next.field_in(text))
+
+  longest = earlier.identifier.longest_text() else return false
+  next.start == earlier.end
+    and next.data_start == next.start + next.identifier.text().size
+    and next.end - earlier.data_start <= longest
 }

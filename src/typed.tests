@@ -1,6 +1,6 @@
 // Returns the first field of the text, or why it's rejected.
 fn first(text: Str) -> Text {
-  element = read(text, 0) catch rejection { return rejection.message() }
+  element = read_element(text, 0) catch rejection { return rejection.message() }
   "{element.identifier.text()}{element.data_in(text).utf8_lossy()}"
 }
 

@@ -18,6 +18,14 @@ pub type Value =
   | month(YearMonth)
   | range(first: Date, last: Date)
 
+// One field of a scan: where it is, and what it says.
+pub data Field { element: Element, value: Value }
+
+// The field as GS1's rules see it.
+pub spec fn Field.as_scanned(self, scan: [u8]) -> gs1.Field { @element.field_in(scan) }
+
+pub fn Field.subject(self) -> Int { @element.identifier.subject() }
+
 // What `text` returns, for claims to use.
 pub spec fn Value.spelling(self) -> [u8] {
   match self {
@@ -144,13 +152,7 @@ pub proof fn equal_if_they_agree(
 pub fn read(scan: [u8], element: Element, this_year: Year) -> Value {
   require element.end <= scan.size
   proved require gs1.allows_size(element.identifier.code, element.end - element.data_start)
-  spec written = element.field_in(scan)
-  spec fault = if gs1.is_typed(scan) {
-    written.fault_if_typed(this_year)
-  } else {
-    written.fault(this_year)
-  }
-
+  spec fault = element.field_in(scan).fault(this_year)
   claim if succeeds { fault is none }
   claim if fails rejection { fault == rejection.at - element.data_start }
   claim if succeeds { is_true_to_scan(scan, element, result) }
@@ -160,7 +162,6 @@ pub fn read(scan: [u8], element: Element, this_year: Year) -> Value {
     identifier: element.identifier,
     bytes: element.data_in(scan),
     at: element.data_start,
-    is_typed: elements.is_typed(scan),
   }
 
   match element.identifier.kind.content {
@@ -179,24 +180,17 @@ pub fn read(scan: [u8], element: Element, this_year: Year) -> Value {
 }
 
 // Some of a field's data, which begins at index `at` of the scan.
-type Data { identifier: Identifier, bytes: [u8], at: Size, is_typed: Bool }
+type Data { identifier: Identifier, bytes: [u8], at: Size }
 
 fn Data.part(self, from: Size, to: Size) -> Data {
   Data { ..self, bytes: @bytes[from..to], at: @at + from }
 }
 
-// A closing bracket that's typed may be from an identifier that lacks its opening one.
-fn Data.allows_in_text(self, byte: u8) -> Bool {
-  text_characters.has(byte) and not (@is_typed and byte == ')')
-}
-
 fn Data.text(self) -> Str {
-  spec wrong =
-    @bytes.find_where(byte => not gs1.is_text_character(byte) or (@is_typed and byte == ')'))
-  claim if succeeds { wrong is none }
-  claim if fails rejection { wrong == rejection.at - @at }
+  claim if succeeds { gs1.first_non_text(@bytes) is none }
+  claim if fails rejection { gs1.first_non_text(@bytes) == rejection.at - @at }
 
-  if @bytes.find_where(byte => not @allows_in_text(byte)) is some(index) {
+  if @bytes.find_where(byte => not text_characters.has(byte)) is some(index) {
     fail Rejection { at: @at + index, problem: :bad_character(@identifier, @bytes[index]) }
   }
 

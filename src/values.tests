@@ -2,7 +2,7 @@ import ./barcode
 
 // Returns the value of the scan's first field, or why it's rejected.
 fn first(scan: [u8]) -> Text {
-  read(scan, barcode.read(scan, 0), 2027).text() catch rejection { rejection.message() }
+  read(scan, barcode.read_element(scan, 0), 2027).text() catch rejection { rejection.message() }
 }
 
 test "a key keeps its leading zeros and its check digit" {
