@@ -415,7 +415,7 @@ pub spec fn without_repeats(fields: [Field], count: Int) -> [Field] fails Fault 
 pub spec fn decode(scan: [u8], this_year: Int) -> [Field] fails Fault {
   fields = all_fields(scan, this_year)
   shown = without_repeats(fields, fields.size)
-  if is_typed(scan) and first_in_doubt(fields) is some(index) {
+  if is_typed(scan) and first_ambiguous(fields) is some(index) {
     fail Fault { at: fields[index].start }
   }
 

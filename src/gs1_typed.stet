@@ -93,26 +93,27 @@ pub spec fn typed_fields_from(text: [u8], start: Int, this_year: Int) -> [Field]
   if next >= text.size { [field] } else { [field] + typed_fields_from(text, next, this_year) }
 }
 
-// No space sets `next` apart from the text before it, and that field has room for it.
-pub spec fn could_run_on(earlier: Field, next: Field) -> Bool {
+// A field is ambiguous if no space sets it apart from the text before it, and that field has room
+// for it.
+pub spec fn is_ambiguous(earlier: Field, next: Field) -> Bool {
   longest = longest_text(earlier.code) else return false
   next.start == earlier.end()
     and next.data_start == next.start + identifier_size(next.code) + 2
     and earlier.data.size + next.end() - next.start <= longest
 }
 
-pub spec fn is_in_doubt(fields: [Field], index: Int) -> Bool {
-  1 <= index < fields.size and could_run_on(fields[index - 1], fields[index])
+pub spec fn is_ambiguous_at(fields: [Field], index: Int) -> Bool {
+  1 <= index < fields.size and is_ambiguous(fields[index - 1], fields[index])
 }
 
-// The index of the first field that could be part of the one before it.
-pub spec fn first_in_doubt(fields: [Field]) -> Int? {
+// The index of the first ambiguous field.
+pub spec fn first_ambiguous(fields: [Field]) -> Int? {
   claim match result {
     some(at) => 1 <= at < fields.size
-      and is_in_doubt(fields, at)
-      and every i in 0..at { not is_in_doubt(fields, i) }
-    none => every i in 0..fields.size { not is_in_doubt(fields, i) }
+      and is_ambiguous_at(fields, at)
+      and every i in 0..at { not is_ambiguous_at(fields, i) }
+    none => every i in 0..fields.size { not is_ambiguous_at(fields, i) }
   }
 
-  range_list(0, fields.size).find_where(index => is_in_doubt(fields, index))
+  range_list(0, fields.size).find_where(index => is_ambiguous_at(fields, index))
 }

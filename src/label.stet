@@ -109,7 +109,7 @@ pub fn decode(scan: [u8], this_year: Year) -> List<Field> {
   proof weights_compare_as_data(scan, this_year, fields)
   proof repeats_follow_the_rules(scan, this_year, fields, fields.size)
   shown = without_repeats(fields)
-  if is_typed { typed.check_one_reading(scan, fields) }
+  if is_typed { typed.check_unambiguous(scan, fields) }
   shown
 }
 

@@ -324,14 +324,14 @@ fn Printed.could_hold(self, next: Str) -> Bool {
 
 fn expect_types_back(samples: [(Sample, Spacing)]) {
   var text = "", barcode = "", seen = Set<Text>(), previous: Printed? = none
-  var has_inner_bracket = false, doubts = List<Int>()
+  var has_inner_bracket = false, ambiguous = List<Int>()
   for (sample, spacing) in samples {
     field = print(sample)
     if not seen.add("{field.code.first_bytes(3)}") { continue }
 
     typed = field.typed(spacing)
     if previous is some(earlier) and not text.ends_with(" ") and earlier.could_hold(typed.trim()) {
-      doubts.push(text.size + 1)
+      ambiguous.push(text.size + 1)
     }
 
     if field.data.has('(') or field.data.has(')') { has_inner_bracket = true }
@@ -346,7 +346,7 @@ fn expect_types_back(samples: [(Sample, Spacing)]) {
   // A bracket inside a lot is taken for the start of a field, which may be faulty in any way.
   if has_inner_bracket or scanned.starts_with("position") {
     expect answer.starts_with("position")
-  } else if doubts.first() is some(position) {
+  } else if ambiguous.first() is some(position) {
     expect answer.starts_with("position {position}: ") and answer.contains("could be part of")
   } else {
     expect answer == scanned

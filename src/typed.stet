@@ -3,7 +3,8 @@
 // - Spaces may come around a field's data, and there are no group separators.
 // - Its data never holds a round bracket, or else a slip in an identifier could turn a whole field
 //   into part of a lot. An opening one ends the data, and a closing one is a wrong character.
-// - A barcode's data may hold brackets, so some text could be either of two labels. It's rejected.
+// - A barcode's data may hold brackets, so some text could be either of two labels. That's
+//   ambiguous, and is rejected.
 import time { Year }
 import ./elements { Element }
 import ./gs1
@@ -136,20 +137,20 @@ fn read_identifier(text: [u8], start: Size) -> (Identifier, Size) {
   (identifier, close + 1)
 }
 
-// Typed text that two different labels could have is rejected, since either guess may be wrong.
-pub fn check_one_reading(scan: [u8], fields: [Field]) {
+// Rejects text that two different labels could have, since either guess may be wrong.
+pub fn check_unambiguous(scan: [u8], fields: [Field]) {
   proved require every field in fields { field.element.end <= scan.size }
   spec scanned = fields.map(field => field.as_scanned(scan))
-  claim succeeds == (gs1.first_in_doubt(scanned) is none)
+  claim succeeds == (gs1.first_ambiguous(scanned) is none)
   claim if fails rejection {
-    gs1.first_in_doubt(scanned) is some(index) and rejection.at == scanned[index].start
+    gs1.first_ambiguous(scanned) is some(index) and rejection.at == scanned[index].start
   }
 
   for index in 1..fields.size {
-    invariant every done in 0..index { not gs1.is_in_doubt(scanned, done) }
+    invariant every done in 0..index { not gs1.is_ambiguous_at(scanned, done) }
 
     (earlier, next) = (fields[index - 1].element, fields[index].element)
-    if could_run_on(scan, earlier, next) {
+    if is_ambiguous(scan, earlier, next) {
       fail Rejection { at: next.start, problem: :ambiguous(next.identifier, earlier.identifier) }
     }
   }
@@ -157,9 +158,9 @@ pub fn check_one_reading(scan: [u8], fields: [Field]) {
 
 // Whether `next` could just as well be the rest of `earlier`, as in (10)A(21)7, which is also how
 // the lot A(21)7 is printed. A barcode's text may hold brackets, and any valid field's characters.
-fn could_run_on(text: [u8], earlier: Element, next: Element) -> Bool {
+fn is_ambiguous(text: [u8], earlier: Element, next: Element) -> Bool {
   require earlier.end <= text.size, next.end <= text.size
-  claim result == gs1.could_run_on(earlier.field_in(text), next.field_in(text))
+  claim result == gs1.is_ambiguous(earlier.field_in(text), next.field_in(text))
 
   longest = earlier.identifier.longest_text() else return false
   next.start == earlier.end

@@ -106,7 +106,7 @@ proof fn begins_as_typed(text: [u8], field: Field, next: Int) {
   claim gs1.past_spaces(text, field.start + gs1.identifier_size(field.code) + 2) == field.data_start
 }
 
-// If a field is read as shorter than it is, whatever is read next could be part of it.
+// If a field is read as shorter than it is, whatever is read next is ambiguous.
 proof fn a_split_is_noticed(text: [u8], field: Field, next: Int, first: Field) {
   require is_typed_at(text, field, next), is_plain(field)
   require next == text.size or text.get(next) == '('
@@ -117,7 +117,7 @@ proof fn a_split_is_noticed(text: [u8], field: Field, next: Int, first: Field) {
     after == next
   } else {
     after < text.size
-      and (gs1.typed_field_at(text, after) is not some(second) or gs1.could_run_on(first, second))
+      and (gs1.typed_field_at(text, after) is not some(second) or gs1.is_ambiguous(first, second))
   }
 
   begins_as_typed(text, field, next)
@@ -128,7 +128,7 @@ proof fn reads_back(text: [u8], label: [Field], this_year: Int) {
   require every field in label { is_plain(field) }
   decreases label.size
   claim if gs1.typed_fields_from(text, label[0].start, this_year) returns found {
-    found == label or any i in 0..found.size { gs1.is_in_doubt(found, i) }
+    found == label or any i in 0..found.size { gs1.is_ambiguous_at(found, i) }
   }
 
   rest = label[1..]
