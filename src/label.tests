@@ -1,5 +1,5 @@
 // Returns the fields on one line, or why the scan is rejected. A | stands for a group separator.
-fn decoded(scan: Str) -> Text {
+pub fn decoded(scan: Str) -> Text {
   fields = decode(scan.replace("|", "\u{1d}"), 2027) catch rejection { return rejection.message() }
   fields.map(field => "{field.element.identifier.text()}{field.value.text()}").join(" ")
 }
@@ -7,44 +7,6 @@ fn decoded(scan: Str) -> Text {
 test "fields may come in any order" {
   expect decoded("010950600013435210A7|2142") == "(01)09506000134352 (10)A7 (21)42"
   expect decoded("2142|10A7|0109506000134352") == "(21)42 (10)A7 (01)09506000134352"
-}
-
-test "a lot that looks like a product number is still a lot" {
-  expect decoded("100109506000134352") == "(10)0109506000134352"
-}
-
-test "one spare separator is tolerated after a field, and a second isn't" {
-  expect decoded("2001|10A7|") == "(20)01 (10)A7"
-  expect decoded("10A7||2142") == "position 6: expected the digits of an identifier"
-  expect decoded("10A7||") == "position 6: expected the digits of an identifier"
-}
-
-test "a position counts from the start of the scan, separators included" {
-  expect decoded("10A7|0512") == "position 6: unknown identifier (05)"
-  expect decoded("10A7|0109506000134353").starts_with("position 21: (01) product has check digit")
-  expect decoded("01095060001343523") == "position 17: the identifier is incomplete"
-}
-
-test "a product number that lost a digit is blamed, and not the field after it" {
-  expect decoded("01095060013435210A7").starts_with("position 16: (01) product has check digit")
-}
-
-test "a scanner may begin with a GS1 barcode's prefix, or a separator" {
-  prefix = each("]C1", "]e0", "]d2", "]Q3", "]J1", "|", "]C1|")
-  expect decoded("{prefix}10A7") == "(10)A7"
-  expect decoded("{prefix}0512") == "position {prefix.size + 1}: unknown identifier (05)"
-  expect decoded(prefix) == "position {prefix.size + 1}: expected the digits of an identifier"
-}
-
-test "another kind of barcode isn't read as if it were GS1's" {
-  expect decoded(each("]C03102001250", "]E03102001250123", "]d110A7", "]C", "]"))
-    == "position 1: the scanner's prefix isn't that of a barcode with GS1 element strings"
-}
-
-test "brackets never mark a field in a barcode, since a lot may contain them" {
-  expect decoded("10A(3102)001250") == "(10)A(3102)001250"
-  expect decoded(" (10)A") == "position 1: expected the digits of an identifier"
-  expect decoded(each("]C1(10)A", "10A|(21)7")).ends_with("expected the digits of an identifier")
 }
 
 test "a field that's repeated exactly is shown once" {
@@ -113,7 +75,7 @@ test "each processor in the chain is a field of its own" {
 }
 
 // The identifiers that README.md lists.
-fn is_supported(digits: Str) -> Bool {
+pub fn is_supported(digits: Str) -> Bool {
   code = digits.to_int() else return false
   match digits.size {
     2 => code is 0..=2 | 10..=13 | 15..=17 | 20 | 21 | 30 | 37 | 90..=99
@@ -124,17 +86,8 @@ fn is_supported(digits: Str) -> Bool {
   }
 }
 
-test "a field is unknown unless it begins with a listed identifier" {
-  for number in 0..10_000 {
-    digits = number.zero_pad(4)
-    is_known = [2, 3, 4].any(size => is_supported(digits[..size]))
-    answer = decoded("10A|{digits}270104")
-    expect answer.starts_with("position 5: unknown identifier ({digits[..2]}") == not is_known
-  }
-}
-
 // One field for each question that a label can answer, with the value that's shown for it.
-fn every_kind_of_field() -> List<(Text, Text, Text)> {
+pub fn every_kind_of_field() -> List<(Text, Text, Text)> {
   var fields = List<(Text, Text, Text)>()
   for code in 0..10_000 {
     digits = code.zero_pad(2)
@@ -170,22 +123,6 @@ test "a scan with every kind of field loses none, and a conflict at its end is s
       + "{scan.size - 8}"
 }
 
-test "typed text with every kind of field loses none" {
-  fields = every_kind_of_field()
-  text = fields.map(((code, data, _)) => "({code}){data} ").join("")
-  expect decoded(text + text) == fields.map(((code, _, shown)) => "({code}){shown}").join(" ")
-}
-
-test "a typed identifier is unknown unless it's a listed one, in full" {
-  for size in 1..=4 {
-    for number in 0..10.pow(size) {
-      digits = number.zero_pad(size)
-      is_unknown = decoded("(20)01 ({digits})1") == "position 8: unknown identifier ({digits})"
-      expect is_unknown == not is_supported(digits)
-    }
-  }
-}
-
 test "a count is the same with leading zeros, and a lot isn't" {
   expect decoded("3012|300012") == "(30)12"
   expect decoded("1012|100012") == "position 6: (10) lot differs from the one at position 1"
@@ -193,61 +130,4 @@ test "a count is the same with leading zeros, and a lot isn't" {
 
 test "a faulty field is reported before an earlier conflict" {
   expect decoded("10A|10B|05") == "position 9: unknown identifier (05)"
-}
-
-test "a character that isn't ASCII is blamed, and not the size that its bytes make" {
-  not_ascii = "can't contain a character that isn't ASCII"
-  expect decoded("10ABCDEFGHIJKLMNOPQRSß") == "position 22: (10) lot {not_ascii}"
-  expect decoded("10L3102A↔21000127456789") == "position 9: (10) lot {not_ascii}"
-}
-
-test "typed text that could be one lot or two fields is rejected" {
-  advice = "if it's a new field, type a space before it"
-  expect decoded("(10)A(3102)001250") == "position 6: (3102) could be part of (10) lot: {advice}"
-  expect decoded("(20)01 (7030) 036A(10)B (21)7")
-    == "position 19: (10) could be part of (7030) slaughterhouse: {advice}"
-  expect decoded("(10)A(10)A") == "position 6: (10) could be part of (10) lot: {advice}"
-}
-
-test "typed text needs no space where it can only be read one way" {
-  expect decoded(each("(10)A (21)7", "(10)A(21) 7")) == "(10)A (21)7"
-  expect decoded("(30)12(422)036(7007)270104(21)7") == "(30)12 (422)036 (7007)2027-01-04 (21)7"
-
-  // A lot holds 20 characters.
-  expect decoded("(10)ABCDEFGHIJKLMNO(21)7").starts_with("position 20: (21) could be part of")
-  expect decoded("(10)ABCDEFGHIJKLMNO(21)77") == "(10)ABCDEFGHIJKLMNO (21)77"
-}
-
-test "a fault or a conflict in typed text is reported before a second reading" {
-  expect decoded("(10)A(17)270230") == "position 10: (17) use by 270230 isn't a date (YYMMDD)"
-  expect decoded("(10)A(05)1") == "position 6: unknown identifier (05)"
-  expect decoded("(10)A(217") == "position 6: the identifier has no closing bracket"
-  expect decoded("(10)A(21)7 (10)B") == "position 12: (10) lot differs from the one at position 1"
-}
-
-test "no kind of field can be typed with a round bracket anywhere in its data" {
-  for (code, data, _) in every_kind_of_field() {
-    for index in 0..data.size {
-      (before, after) = ("({code}){data[..index]}", data[index + 1..])
-      expect decoded("{before}){after}").starts_with("position {before.size + 1}: ")
-      expect decoded("{before}({after}").starts_with("position ")
-    }
-  }
-
-  expect decoded("(10)A(B) (21)(7)") == "position 6: expected the digits of an identifier"
-}
-
-test "a closing bracket in typed data is reported like any other wrong character" {
-  expect decoded("(10)A)" + each("", "#", "(21)7", " (21)7"))
-    == "position 6: (10) lot can't contain ')'"
-  expect decoded("(10)A#)") == "position 6: (10) lot can't contain '#'"
-  expect decoded("(10)A) B") == "position 7: (10) lot can't contain a space"
-  expect decoded("(10)" + "A)".repeat(11)).starts_with("position 1: (10) lot is too long")
-  expect decoded("(30)1)") == "position 6: (30) piece count needs a digit, not ')'"
-}
-
-test "a group separator is a wrong character in typed text" {
-  expect decoded(each("(10)A|", "(10)A|(21)7")) == "position 6: (10) lot can't contain byte 0x1d"
-  expect decoded("(3102)00125|") == "position 12: (3102) net weight needs a digit, not byte 0x1d"
-  expect decoded("(3102)001250|(10)A").starts_with("position 1: (3102) net weight is too long")
 }
