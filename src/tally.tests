@@ -1,4 +1,5 @@
 import ./label
+import ./tests/answers { closing_lines }
 
 const beef = "0190614141000411"
 const pork = "0190614141000428"
@@ -19,17 +20,15 @@ test "only a counted case holds its serial number, and only for its product" {
   tally.scan(8, "{pork}3102001000")
   tally.scan(9, "{pork}3102001000")
   tally.add_rejected()
-  expect tally.render() == """
-    product 90614141000411: 1 case, 12.50 kg
-      no lot: 1 case, 12.50 kg
-    product 90614141000428: 3 cases, 32.50 kg
-      no lot: 3 cases, 32.50 kg
-    total: 4 cases, 45.00 kg
-    without serial number: 2
-    repeats: 1
-    left out: 5
+  expect tally.render()
+    == """
+      product 90614141000411: 1 case, 12.50 kg
+        no lot: 1 case, 12.50 kg
+      product 90614141000428: 3 cases, 32.50 kg
+        no lot: 3 cases, 32.50 kg
 
-    """
+      """
+      + closing_lines("4 cases, 45.00 kg", without_serial: 2, repeats: 1, left_out: 5)
 }
 
 test "lots are in ASCII order, each with the earliest dates of its own counted cases" {
@@ -41,18 +40,16 @@ test "lots are in ASCII order, each with the earliest dates of its own counted c
   tally.scan(5, "{beef}3100000016172702281527020010B2")
   tally.scan(6, "{beef}32000000321327010410B10")
   expect tally.scan(7, "{beef}32000000081726010110B2\u{1d}211") fails :differs(4)
-  expect tally.render() == """
-    product 90614141000411: 5 cases, 46 lb + 16 kg
-      lot B10: 1 case, 32 lb
-      lot B2: 2 cases, 8 lb + 16 kg, best before 2027-02, use by 2027-02-28
-      lot a: 1 case, 4 lb
-      no lot: 1 case, 2 lb, sell by 2027-03
-    product 90614141000428: 1 case, 1 lb
-      lot B2: 1 case, 1 lb, use by 2027-01-01
-    total: 6 cases, 47 lb + 16 kg
-    without serial number: 5
-    repeats: 0
-    left out: 1
+  expect tally.render()
+    == """
+      product 90614141000411: 5 cases, 46 lb + 16 kg
+        lot B10: 1 case, 32 lb
+        lot B2: 2 cases, 8 lb + 16 kg, best before 2027-02, use by 2027-02-28
+        lot a: 1 case, 4 lb
+        no lot: 1 case, 2 lb, sell by 2027-03
+      product 90614141000428: 1 case, 1 lb
+        lot B2: 1 case, 1 lb, use by 2027-01-01
 
-    """
+      """
+      + closing_lines("6 cases, 47 lb + 16 kg", without_serial: 5, left_out: 1)
 }

@@ -12,13 +12,15 @@ pub fn lot_reports(first_number: Int, lots: Str) -> Text {
   reports
 }
 
-// What the clerk is told if every scan is rejected. Each fault begins with its position.
+// The fault begins with its position.
+pub fn rejected(scan_number: Int, fault: Str) -> Text {
+  "scan {scan_number} rejected at position {fault}\n"
+}
+
+// What the clerk is told if every scan is rejected.
 pub fn all_rejected(faults: [Text]) -> CommandResult {
   var stderr = ""
-  for index, fault in faults {
-    stderr.add("scan {index + 1} rejected at position {fault}\n")
-  }
-
+  for index, fault in faults { stderr.add(rejected(index + 1, fault)) }
   CommandResult { exit_code: 1, stderr }
 }
 
@@ -39,7 +41,7 @@ pub fn answers_to(scans: [Scan]) -> CommandResult {
   for index, scan in scans {
     if not scan.lot.is_empty() { answers.stdout.add(lot_report(index + 1, scan.lot)) }
     if not scan.fault.is_empty() {
-      answers.stderr.add("scan {index + 1} rejected at position {scan.fault}\n")
+      answers.stderr.add(rejected(index + 1, scan.fault))
       answers.exit_code = 1
     }
   }
@@ -47,13 +49,24 @@ pub fn answers_to(scans: [Scan]) -> CommandResult {
   answers
 }
 
+// The lines that end every tally.
+pub fn closing_lines(
+  total: Str,
+  without_serial: Int = 0,
+  repeats: Int = 0,
+  left_out: Int = 0,
+) -> Text {
+  "total: {total}\nwithout serial number: {without_serial}\n"
+    + "repeats: {repeats}\nleft out: {left_out}\n"
+}
+
 // A case of 45.67 lb, scanned and typed, up to the digits of its serial number.
 pub const scanned_case = "0190614141000411320200456721"
 pub const typed_case = "(01)90614141000411 (3202)004567 (21)"
 
-// What's printed if the scans with these numbers are such cases, and none is left out.
-pub fn tally_of(scan_numbers: [Int], amount: Str, repeats: Int = 0) -> Text {
+// What's printed if the scans with these numbers are such cases, and no other is counted.
+pub fn tally_of(scan_numbers: [Int], amount: Str, repeats: Int = 0, left_out: Int = 0) -> Text {
   scan_numbers.map(number => "scan {number} counted: 90614141000411, 45.67 lb\n").join("")
-    + "\nproduct 90614141000411: {amount}\n  no lot: {amount}\ntotal: {amount}\n"
-    + "without serial number: 0\nrepeats: {repeats}\nleft out: 0\n"
+    + "\nproduct 90614141000411: {amount}\n  no lot: {amount}\n"
+    + closing_lines(amount, repeats: repeats, left_out: left_out)
 }

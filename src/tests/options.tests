@@ -1,6 +1,7 @@
 // The options and the help.
 import server/scenarios { CommandResult, run_command }
 import /src/main { with_tool }
+import ./answers { closing_lines }
 
 test "a wrong option exits with 2" with scenarios {
   with_tool(() => {
@@ -43,12 +44,9 @@ test "the last --tally gives the unit, even if a case weighs zero in it" with sc
 
         product 90614141000411: 1 case, 22.05 lb
           no lot: 1 case, 22.05 lb
-        total: 1 case, 22.05 lb
-        without serial number: 1
-        repeats: 0
-        left out: 1
 
-        """,
+        """
+        + closing_lines("1 case, 22.05 lb", without_serial: 1, left_out: 1),
       stderr: "scan 1 not counted: zero weight\n",
     }
   })

@@ -1,6 +1,12 @@
 // What a tally counts, what it leaves out, and how it's printed.
 import server/scenarios { CommandResult, becomes_true, run_command, start_command }
 import /src/main { with_tool }
+import ./answers { closing_lines, tally_of }
+
+// Gives it each scan as a line of input.
+fn run_tally(unit: Str, scans: [Str]) -> CommandResult {
+  run_command("--tally {unit}", input: scans.join("\n") + "\n")
+}
 
 test "a delivery is tallied, as in the README" with scenarios {
   scans = [
@@ -14,7 +20,7 @@ test "a delivery is tallied, as in the README" with scenarios {
   ]
 
   with_tool(() => {
-    expect run_command("--tally lb", input: scans.join("\n") + "\n") == CommandResult {
+    expect run_tally("lb", scans) == CommandResult {
       exit_code: 1,
       stdout: """
         scan 1 counted: 90614141000411, 45.67 lb
@@ -43,16 +49,7 @@ test "a delivery is tallied, as in the README" with scenarios {
 
 test "an empty delivery has a tally" with scenarios {
   with_tool(() => {
-    expect run_command("--tally kg") == CommandResult {
-      stdout: """
-
-        total: 0 cases
-        without serial number: 0
-        repeats: 0
-        left out: 0
-
-        """,
-    }
+    expect run_command("--tally kg") == CommandResult { stdout: "\n" + closing_lines("0 cases") }
   })
 }
 
@@ -81,12 +78,9 @@ test "arguments are tallied too, with products and lots in order" with scenarios
           lot B2: 1 case, 22.0 lb
           lot a: 1 case, 10.00 kg
           no lot: 1 case, 999999 kg
-        total: 5 cases, 1000021.00001 kg + 22.0 lb
-        without serial number: 5
-        repeats: 0
-        left out: 0
 
-        """,
+        """
+        + closing_lines("5 cases, 1000021.00001 kg + 22.0 lb", without_serial: 5),
     }
   })
 }
@@ -98,19 +92,16 @@ test "a lot shows its earliest dates, and in a tie the full one" with scenarios 
   ]
 
   with_tool(() => {
-    expect run_command("--tally lb", input: scans.join("\n") + "\n") == CommandResult {
+    expect run_tally("lb", scans) == CommandResult {
       stdout: """
         scan 1 counted: 90614141000411, 22.05 lb
         scan 2 counted: 90614141000411, 20 lb
 
         product 90614141000411: 2 cases, 42.05 lb
           lot A: 2 cases, 42.05 lb, best before 2027-02-27, sell by 2027-02-28, use by 2027-02
-        total: 2 cases, 42.05 lb
-        without serial number: 2
-        repeats: 0
-        left out: 0
 
-        """,
+        """
+        + closing_lines("2 cases, 42.05 lb", without_serial: 2),
     }
   })
 }
@@ -142,12 +133,9 @@ test "each counted scan is one case, and scans are never joined or split" with s
 
         product 90614141000411: 3 cases, 91.34 lb + 20.72 kg
           no lot: 3 cases, 91.34 lb + 20.72 kg
-        total: 3 cases, 91.34 lb + 20.72 kg
-        without serial number: 3
-        repeats: 0
-        left out: 0
 
-        """,
+        """
+        + closing_lines("3 cases, 91.34 lb + 20.72 kg", without_serial: 3),
     }
   })
 }
@@ -176,12 +164,9 @@ test "a repeat may have its fields in any order, and doesn't change the exit cod
           lot A: 4 cases, 45.00 kg
         product 90614141000428: 1 case, 12.50 kg
           lot A: 1 case, 12.50 kg
-        total: 5 cases, 57.50 kg
-        without serial number: 2
-        repeats: 1
-        left out: 0
 
-        """,
+        """
+        + closing_lines("5 cases, 57.50 kg", without_serial: 2, repeats: 1),
       stderr: "scan 3 not counted: repeats scan 1\n",
     }
   })
@@ -195,19 +180,9 @@ test "a repeat has to match even in a field that the tally doesn't use" with sce
   ]
 
   with_tool(() => {
-    expect run_command("--tally lb", input: scans.join("\n") + "\n") == CommandResult {
+    expect run_tally("lb", scans) == CommandResult {
       exit_code: 1,
-      stdout: """
-        scan 1 counted: 90614141000411, 45.67 lb
-
-        product 90614141000411: 1 case, 45.67 lb
-          no lot: 1 case, 45.67 lb
-        total: 1 case, 45.67 lb
-        without serial number: 0
-        repeats: 1
-        left out: 1
-
-        """,
+      stdout: tally_of([1], "1 case, 45.67 lb", repeats: 1, left_out: 1),
       stderr: """
         scan 2 not counted: repeats scan 1
         scan 3 not counted: has the serial number of scan 1, but differs
@@ -226,19 +201,16 @@ test "a case that's both scanned and typed is counted once" with scenarios {
   ]
 
   with_tool(() => {
-    expect run_command("--tally lb", input: scans.join("\n") + "\n") == CommandResult {
+    expect run_tally("lb", scans) == CommandResult {
       stdout: """
         scan 1 counted: 90614141000411, 45.67 lb
         scan 3 counted: 90614141000411, 46.00 lb
 
         product 90614141000411: 2 cases, 91.67 lb
           lot A1: 2 cases, 91.67 lb, use by 2027-02-01
-        total: 2 cases, 91.67 lb
-        without serial number: 0
-        repeats: 2
-        left out: 0
 
-        """,
+        """
+        + closing_lines("2 cases, 91.67 lb", repeats: 2),
       stderr: """
         scan 2 not counted: repeats scan 1
         scan 4 not counted: repeats scan 3
@@ -260,19 +232,16 @@ test "a case that differs from the one with its serial number is left out" with 
   ]
 
   with_tool(() => {
-    expect run_command("--tally kg", input: scans.join("\n") + "\n") == CommandResult {
+    expect run_tally("kg", scans) == CommandResult {
       exit_code: 1,
       stdout: """
         scan 3 counted: 90614141000411, 12.50 kg
 
         product 90614141000411: 1 case, 12.50 kg
           no lot: 1 case, 12.50 kg, use by 2027-02-10
-        total: 1 case, 12.50 kg
-        without serial number: 0
-        repeats: 0
-        left out: 6
 
-        """,
+        """
+        + closing_lines("1 case, 12.50 kg", left_out: 6),
       stderr: """
         scan 1 not counted: no net weight
         scan 2 not counted: zero weight
@@ -295,14 +264,7 @@ test "a rejected scan is left out of the tally" with scenarios {
   with_tool(() => {
     expect run_command("--tally lb " + scans.join(" ")) == CommandResult {
       exit_code: 1,
-      stdout: """
-
-        total: 0 cases
-        without serial number: 0
-        repeats: 0
-        left out: 2
-
-        """,
+      stdout: "\n" + closing_lines("0 cases", left_out: 2),
       stderr: """
         scan 1 rejected at position 27: (3202) net weight differs from the one at position 17
         scan 2 not counted: no net weight
@@ -320,20 +282,9 @@ test "a pallet isn't counted along with its cases" with scenarios {
   ]
 
   with_tool(() => {
-    expect run_command("--tally lb", input: scans.join("\n") + "\n") == CommandResult {
+    expect run_tally("lb", scans) == CommandResult {
       exit_code: 1,
-      stdout: """
-        scan 2 counted: 90614141000411, 45.67 lb
-        scan 3 counted: 90614141000411, 45.67 lb
-
-        product 90614141000411: 2 cases, 91.34 lb
-          no lot: 2 cases, 91.34 lb
-        total: 2 cases, 91.34 lb
-        without serial number: 0
-        repeats: 0
-        left out: 1
-
-        """,
+      stdout: tally_of([2, 3], "2 cases, 91.34 lb", left_out: 1),
       stderr: "scan 1 not counted: shipping container\n",
     }
   })
@@ -349,19 +300,9 @@ test "a shipping container holds no serial number, and repeats no case" with sce
   ]
 
   with_tool(() => {
-    expect run_command("--tally lb", input: scans.join("\n") + "\n") == CommandResult {
+    expect run_tally("lb", scans) == CommandResult {
       exit_code: 1,
-      stdout: """
-        scan 4 counted: 90614141000411, 45.67 lb
-
-        product 90614141000411: 1 case, 45.67 lb
-          no lot: 1 case, 45.67 lb
-        total: 1 case, 45.67 lb
-        without serial number: 0
-        repeats: 0
-        left out: 4
-
-        """,
+      stdout: tally_of([4], "1 case, 45.67 lb", left_out: 4),
       stderr: """
         scan 1 not counted: no product
         scan 2 not counted: shipping container
