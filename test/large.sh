@@ -1,6 +1,7 @@
 #!/bin/sh
 # Runs far more input through the built program, $PROGRAM, than a warehouse would.
 set -eu
+. "$(dirname "$0")/helpers.sh"
 
 # Half a million cases.
 yes 0109506000134352320200456710A17 | head -n 500000 | "$PROGRAM" > out
@@ -8,9 +9,7 @@ yes 0109506000134352320200456710A17 | head -n 500000 | "$PROGRAM" > out
 
 # One rejected scan among them still shows in the exit code, and the rest are all answered.
 yes 10A | head -n 250000 > half
-code=0
-{ cat half; echo 05; cat half; } | "$PROGRAM" > out 2> err || code=$?
-[ "$code" = 1 ]
+{ cat half; echo 05; cat half; } | expect_exit 1 "$PROGRAM"
 [ "$(cat err)" = 'scan 250001 rejected at position 1: unknown identifier (05)' ]
 [ "$(grep -c '^scan' out)" = 500000 ]
 
@@ -32,15 +31,11 @@ timeout 40 "$PROGRAM" < long > out
 [ "$(grep -c '12\.50 kg$' out)" = 1 ]
 
 # As many again, with pounds at the very end that contradict them.
-code=0
-{ cat long; printf 3202001250; } | timeout 40 "$PROGRAM" 2> err || code=$?
-[ "$code" = 1 ]
+{ cat long; printf 3202001250; } | expect_exit 1 timeout 40 "$PROGRAM"
 grep -q 'position 10000001: (3202) net weight differs from the one at position 1$' err
 
 # One lot of ten million characters.
-code=0
-{ printf 10; cat long; } | "$PROGRAM" 2> err || code=$?
-[ "$code" = 1 ]
+{ printf 10; cat long; } | expect_exit 1 "$PROGRAM"
 grep -q 'position 1: (10) lot is too long: it has 10,*000,*000 characters' err
 
 # A tally of a million cases, each with its own lot and serial number, and then the first again.
@@ -60,11 +55,7 @@ grep -qx 'repeats: 500000' out
 # One typed line of a million fields, and a lot of ten million of either bracket.
 yes '(3102)001250' | head -n 1000000 | tr -d '\n' | timeout 40 "$PROGRAM" > out
 [ "$(grep -c '12\.50 kg$' out)" = 1 ]
-code=0
-{ printf '(10)'; tr '0-9' ')' < long; } | timeout 40 "$PROGRAM" 2> err || code=$?
-[ "$code" = 1 ]
+{ printf '(10)'; tr '0-9' ')' < long; } | expect_exit 1 timeout 40 "$PROGRAM"
 grep -q 'position 1: (10) lot is too long: it has 10,*000,*000 characters' err
-code=0
-{ printf '(10)'; tr '0-9' '(' < long; } | timeout 40 "$PROGRAM" 2> err || code=$?
-[ "$code" = 1 ]
+{ printf '(10)'; tr '0-9' '(' < long; } | expect_exit 1 timeout 40 "$PROGRAM"
 grep -q 'position 1: (10) lot is too short: it has 0 characters' err
