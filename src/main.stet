@@ -27,9 +27,34 @@ data Options {
 // `tally` is a list so that a wrong unit is refused even if a later one takes its place.
 Options is cli.Cli { scans as "SCAN", tally as "--tally UNIT" }
 
-type Session { scan_number: Int = 0, has_rejected: Bool = false, tally: Tally? }
+// What becomes of the scans. A tally counts those that are left out, so it needs no flag.
+type Mode = report(has_rejected: Bool) | tally(Tally)
+
+// Whether any scan was rejected, or wasn't counted for some other reason than being a repeat.
+fn Mode.has_left_out(self) -> Bool {
+  match self {
+    :report(has_rejected) => has_rejected
+    :tally(tally) => tally.left_out > 0
+  }
+}
+
+fn Mode.add_rejected(edit self) {
+  proved require if self is :tally(tally) { tally.scans() < Int.max_value() }
+
+  match edit self {
+    :report(has_rejected) => has_rejected = true
+    :tally(tally) => tally.add_rejected()
+  }
+}
+
+type Session { scan_number: Int = 0, mode: Mode }
   // So none of a tally's counts can overflow.
-  claim if @tally is some(tally) { tally.scans() <= @scan_number }
+  claim if @mode is :tally(tally) { tally.scans() <= @scan_number }
+
+// `unit` is the invoice's, if there's to be a tally.
+fn Session.new(unit: Unit?) -> Session {
+  Session { mode: if unit is some(given) { :tally(Tally(given)) } else { :report(false) } }
+}
 
 // A scan's report couldn't be written.
 type Unwritten { cause: io.Error }
@@ -54,40 +79,40 @@ spec fn is_any_left_out() -> Bool {
   label.decode failed _ or any Tally.add(_, _, _) failed refusal { refusal is not :repeats(_) }
 }
 
-// If there's a tally, it has taken in each scan that went to the decoder, and each counted case.
-spec fn has_kept_up(earlier: Tally?, later: Tally?) -> Bool {
-  if (earlier, later) is (some(was), some(now)) {
-    now.unit == was.unit
-      and now.scans() == was.scans() + label.decode.calls.size
-      and now.counted == was.counted + cases_counted()
-      and (now.left_out > 0) == (was.left_out > 0 or is_any_left_out())
-  } else {
-    earlier is none and later is none and Tally.add never called
-  }
+// It has noted any scan that was left out. If it's a tally, it has taken in each scan that went to
+// the decoder, and each counted case.
+spec fn has_kept_up(earlier: Mode, later: Mode) -> Bool {
+  later.has_left_out() == (earlier.has_left_out() or is_any_left_out())
+    and if (earlier, later) is (:tally(was), :tally(now)) {
+      now.unit == was.unit
+        and now.scans() == was.scans() + label.decode.calls.size
+        and now.counted == was.counted + cases_counted()
+    } else {
+      earlier is :report(_) and later is :report(_) and Tally.add never called
+    }
 }
 
 // Prints the scan's fields, or in a tally whether it's counted, or else why it's rejected. A blank
 // line is skipped, but takes a number, so that scans' numbers keep step with the input's lines.
 fn Session.receive(edit self, scan: [u8]) {
   claim @scan_number == old @scan_number + 1
-  claim if scan.is_empty() { io.printed() == [] and @has_rejected == old @has_rejected }
+  claim if scan.is_empty() { io.printed() == [] }
   claim scan.is_empty()
     or any Clock.now() returned now {
       year = time.date(now).year
       if gs1.decode(scan, year) returns fields {
-        (@tally is not none
+        label.decode never failed _
+          and (@mode is :tally(_)
             or io.write_stdout failed _
             or io.printed() == report.expected(@scan_number, fields, year) + "\n")
-          and @has_rejected == old @has_rejected
       } else {
-        io.printed() == [] and io.print_error called and @has_rejected
+        io.printed() == [] and io.print_error called and label.decode failed _
       }
     }
 
   // It returns only once the system has taken the report. Text in a buffer could still be lost.
   claim if succeeds { io.printed() == [] or io.write_stdout returned _ }
   claim fails == io.write_stdout failed _
-  claim @has_rejected == (old @has_rejected or label.decode failed _)
 
   // A scan gets just one answer.
   claim io.write_stdout.calls.size + io.print_error.calls.size
@@ -98,7 +123,7 @@ fn Session.receive(edit self, scan: [u8]) {
       if gs1.decode(scan, time.date(now).year) fails fault {
         text.bytes.starts_with(rejected_at(old @scan_number + 1, fault.at + 1))
       } else {
-        old @tally is not none and text.bytes.starts_with(not_counted(old @scan_number + 1))
+        old @mode is :tally(_) and text.bytes.starts_with(not_counted(old @scan_number + 1))
       }
     }
   }
@@ -106,13 +131,13 @@ fn Session.receive(edit self, scan: [u8]) {
   // A tally takes each scan that isn't empty once, and the clerk is told of each case that it
   // counts.
   claim label.decode.calls.size == if scan.is_empty() { 0 } else { 1 }
-  claim has_kept_up(old @tally, @tally)
+  claim has_kept_up(old @mode, @mode)
   claim before Tally.add(_, number, fields) {
     number == old @scan_number + 1
       and any label.decode(text, _) returned decoded { text == scan and decoded == fields }
   }
 
-  claim @tally is none
+  claim @mode is :report(_)
     or io.write_stdout failed _
     or io.printed() == cases_counted().flat_map(case => counted_line(@scan_number, case))
 
@@ -122,13 +147,12 @@ fn Session.receive(edit self, scan: [u8]) {
   this_year = time.date(Clock.now()).year
   fields = label.decode(scan, this_year) catch rejection {
     io.print_error("scan {@scan_number} rejected at {rejection.message()}")
-    @has_rejected = true
-    if edit @tally is some(tally) { tally.add_rejected() }
+    @mode.add_rejected()
     return
   }
 
   proof report.shows_the_scan(@scan_number, scan, this_year)
-  answer = if edit @tally is some(tally) {
+  answer = if edit @mode is :tally(tally) {
     case = tally.add(@scan_number, fields) catch refusal {
       io.print_error("scan {@scan_number} not counted: {refusal.message()}")
       return
@@ -156,33 +180,31 @@ spec fn scans_in(arguments: [Text], input: [u8], is_tally: Bool) -> [[u8]] {
 }
 
 fn Session.receive_all(edit self, arguments: [Text]) {
-  claim has_kept_up(old @tally, @tally)
-  claim @has_rejected == (old @has_rejected or label.decode failed _)
+  claim has_kept_up(old @mode, @mode)
   claim io.stdin.calls.size <= 1
   claim succeeds == (io.Reader.fill never failed _ and io.write_stdout never failed _)
   claim (fails Unwritten { .. }) == io.write_stdout failed _
   claim io.Reader.fill never failed _ or io.write_stdout never failed _
   claim every contents: List<u8> {
     if succeeds and input_holds(contents) {
-      Session.receive.calls.size == scans_in(arguments, contents, @tally is not none).size
+      Session.receive.calls.size == scans_in(arguments, contents, @mode is :tally(_)).size
     }
   }
 
   for index, scan in arguments {
     invariant Session.receive.calls.size == index and @scan_number == old @scan_number + index
     invariant io.stdin.calls.size == 0
-    invariant has_kept_up(old @tally, @tally)
+    invariant has_kept_up(old @mode, @mode)
 
     @receive(scan)
   }
 
   // A tally mustn't lose a delivery that's piped in, or leave the clerk waiting at a terminal.
-  if not arguments.is_empty() and (@tally is none or Terminal.is_terminal(:input)) { return }
+  if not arguments.is_empty() and (@mode is :report(_) or Terminal.is_terminal(:input)) { return }
 
   var input = lines.Lines.from_stdin()
   while input.next() is some(line) {
-    invariant @has_rejected == (old @has_rejected or label.decode failed _)
-    invariant has_kept_up(old @tally, @tally)
+    invariant has_kept_up(old @mode, @mode)
     invariant io.Reader.fill never failed _ and io.stdin.calls.size == 1
     invariant any io.stdin() returned opened { opened.name == input.input.name }
     invariant every contents: List<u8> {
@@ -264,7 +286,7 @@ fn main() -> u8 {
   // Without the option, each scan gets its report.
   claim before Session.receive(session, _) {
     any cli.read<Options>(_, _, _, _, _) returned options {
-      (session.tally is none) == options.tally.is_empty()
+      (session.mode is :report(_)) == options.tally.is_empty()
     }
   }
 
@@ -288,7 +310,7 @@ fn main() -> u8 {
   claim if io.write_stdout failed _ { result > 2 }
 
   options = cli.read<Options>("meatlabel") catch e { return cli.report(e) }
-  var session = Session { tally: options.tally.last().map(unit => Tally(unit)) }
+  var session = Session(options.tally.last())
   session.receive_all(options.scans) catch e {
     return match e {
       io.Error(cause) => io.report(2, "meatlabel: {cause}")
@@ -297,9 +319,11 @@ fn main() -> u8 {
     }
   }
 
-  tally = session.tally else return if session.has_rejected { 1 } else { 0 }
-  print_tally(tally) catch cause { return report_loss("the tally", cause) }
-  if tally.left_out > 0 { 1 } else { 0 }
+  if session.mode is :tally(tally) {
+    print_tally(tally) catch cause { return report_loss("the tally", cause) }
+  }
+
+  if session.mode.has_left_out() { 1 } else { 0 }
 }
 
 // Says what couldn't be written, and returns the exit code.
