@@ -38,8 +38,8 @@ pub fn Session.new(unit: Unit?) -> Session {
   Session { mode: if unit is some(given) { :tally(Tally(given)) } else { :report(false) } }
 }
 
-// A scan's report couldn't be written.
-pub data Unwritten { cause: io.Error }
+// The scan's report, or its `counted` line, couldn't be written.
+pub data UnwrittenReport { scan_number: Int, cause: io.Error }
 
 spec fn rejected_at(scan_number: Int, position: Int) -> [u8] {
   "scan " + signed_decimal(scan_number) + " rejected at position " + signed_decimal(position) + ": "
@@ -146,5 +146,7 @@ pub fn Session.receive(edit self, scan: [u8]) {
     report.render(@scan_number, fields)
   }
 
-  io.write_stdout(answer + "\n") catch cause { fail Unwritten { cause } }
+  io.write_stdout(answer + "\n") catch cause {
+    fail UnwrittenReport { scan_number: @scan_number, cause }
+  }
 }
