@@ -35,7 +35,7 @@ fn Problem.message(self) -> Text {
       "{name(identifier)} is too short: it has {characters(size)}, and needs {shortest}"
     :too_long(identifier, size, longest) => too_long(identifier, size, longest)
     :unseparated(identifier, size, longest) =>
-      "{too_long(identifier, size, longest)} (is a group separator missing?)"
+      too_long(identifier, size, longest) + " (is a group separator missing?)"
     :not_a_digit(identifier, found) => "{name(identifier)} needs a digit, not {describe(found)}"
     :bad_character(identifier, found) => "{name(identifier)} can't contain {describe(found)}"
     :bad_check_digit(identifier, found, expected) =>

@@ -97,15 +97,26 @@ fn read_value(text: [u8], element: Element, this_year: Year) -> Value {
 
   claim if fails rejection { fault == rejection.at - element.data_start }
 
-  bracket = element.data_in(text).find(')') else return values.read(text, element, this_year)
-  at = element.data_start + bracket
-
-  // An earlier fault comes first, and a field of digits has its own words for this one.
-  _ = values.read(text, element, this_year) catch rejection {
-    if rejection.at <= at { fail rejection }
+  value = values.read(text, element, this_year) catch rejection {
+    check_no_bracket(text, element, rejection.at)  // The earlier fault is the one to report.
+    fail rejection
   }
 
-  fail Rejection { at, problem: :bad_character(element.identifier, ')') }
+  // Any other field is all digits by now.
+  if element.identifier.kind.content is :text | :plant {
+    check_no_bracket(text, element, element.end)
+  }
+
+  value
+}
+
+// Fails if the element's data has a closing bracket before index `end` of the text.
+fn check_no_bracket(text: [u8], element: Element, end: Int) {
+  require element.data_start <= end <= text.size
+
+  if text[element.data_start..end].find(')') is some(at) {
+    fail Rejection { at: element.data_start + at, problem: :bad_character(element.identifier, ')') }
+  }
 }
 
 fn skip_spaces(text: [u8], at: Size) -> Size {

@@ -148,8 +148,9 @@ pub proof fn equal_if_they_agree(
   claim (a == b) == gs1.agree(first, second)
 }
 
-// `this_year` decides the century of a date.
-pub fn read(scan: [u8], element: Element, this_year: Year) -> Value {
+// `this_year` decides the century of a date. It's inline because each reader calls it for every
+// field.
+pub inline fn read(scan: [u8], element: Element, this_year: Year) -> Value {
   require element.end <= scan.size
   proved require gs1.allows_size(element.identifier.code, element.end - element.data_start)
   spec fault = element.field_in(scan).fault(this_year)
