@@ -33,9 +33,10 @@ fn Problem.message(self) -> Text {
     :unknown_identifier(digits) => "unknown identifier ({digits})"
     :too_short(identifier, size, shortest) =>
       "{name(identifier)} is too short: it has {characters(size)}, and needs {shortest}"
-    :too_long(identifier, size, longest) => too_long(identifier, size, longest)
-    :unseparated(identifier, size, longest) =>
-      too_long(identifier, size, longest) + " (is a group separator missing?)"
+    :too_long(identifier, size, longest) | :unseparated(identifier, size, longest) => {
+      hint = if self is :unseparated(_, _, _) { " (is a group separator missing?)" } else { "" }
+      "{name(identifier)} is too long: it has {characters(size)}, and holds at most {longest}{hint}"
+    }
     :not_a_digit(identifier, found) => "{name(identifier)} needs a digit, not {describe(found)}"
     :bad_character(identifier, found) => "{name(identifier)} can't contain {describe(found)}"
     :bad_check_digit(identifier, found, expected) =>
@@ -48,10 +49,6 @@ fn Problem.message(self) -> Text {
       "{identifier.text()} could be part of {name(earlier)}: if it's a new field, type a space "
         + "before it"
   }
-}
-
-fn too_long(identifier: Identifier, size: Int, longest: Int) -> Text {
-  "{name(identifier)} is too long: it has {characters(size)}, and holds at most {longest}"
 }
 
 fn name(identifier: Identifier) -> Text { "{identifier.text()} {identifier.kind.title}" }
