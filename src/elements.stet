@@ -19,6 +19,7 @@ pub spec fn Element.field_in(self, scan: [u8]) -> gs1.Field {
 // Fails unless the identifier allows this much data.
 pub fn Element.check_size(self, scan: [u8]) {
   require @end <= scan.size
+  claim succeeds == gs1.allows_size(@identifier.code, @end - @data_start)
 
   size = @end - @data_start
   (shortest, longest) = match @identifier.kind.length {

@@ -116,6 +116,7 @@ fn receive_all(edit session: Session, arguments: [Text]) {
 
   var input = lines.Lines.from_stdin()
   while input.next() is some(line) {
+    invariant session.scan_number == old session.scan_number + Session.receive.calls.size
     invariant has_kept_up(old session.mode, session.mode)
     invariant io.Reader.fill never failed _ and io.stdin.calls.size == 1
     invariant any io.stdin() returned opened { opened.name == input.input.name }

@@ -47,6 +47,9 @@ pub fn read_fields(text: [u8], this_year: Year) -> List<Field> {
     spec rest = gs1.typed_fields_from(text, at, this_year)
 
     invariant text.get(at) == '('
+    invariant every field in fields { is_bracketed(text, field.element) }
+    invariant every field in fields { values.is_true_to_scan(text, field.element, field.value) }
+    invariant every field in fields { field.value.is_read_from(field.as_scanned(text), this_year) }
     invariant if rest succeeds { whole == fields.map(field => field.as_scanned(text)) + rest }
     invariant if rest fails fault { whole fails fault }
 
