@@ -37,7 +37,6 @@ pub fn read_fields(scan: [u8], this_year: Year) -> List<Field> {
   claim if succeeds {
     every field in result {
       is_delimited(scan, field.element)
-        and values.is_true_to_scan(scan, field.element, field.value)
         and field.value.is_read_from(field.as_scanned(scan), this_year)
     }
   }

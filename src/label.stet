@@ -32,14 +32,12 @@ spec fn is_covered_by(scan: [u8], fields: [gs1.Field]) -> Bool {
     and adjoins(scan, fields[fields.size - 1].end(), scan.size)
 }
 
-spec fn is_faithful(scan: [u8], field: Field) -> Bool {
-  is_in_place = if gs1.is_typed(scan) {
-    typed.is_bracketed(scan, field.element)
+spec fn is_in_place(scan: [u8], element: Element) -> Bool {
+  if gs1.is_typed(scan) {
+    typed.is_bracketed(scan, element)
   } else {
-    barcode.is_delimited(scan, field.element)
+    barcode.is_delimited(scan, element)
   }
-
-  is_in_place and values.is_true_to_scan(scan, field.element, field.value)
 }
 
 // Returns the scan's fields in order, each once, or fails with a Rejection.
@@ -53,11 +51,15 @@ pub fn decode(scan: [u8], this_year: Year) -> List<Field> {
   claim if succeeds { ruled == result.map(field => field.as_scanned(scan)) }
   claim if fails rejection { ruled fails fault and fault.at == rejection.at }
 
+  // Each field is where the scan puts it, and has the value that its data gives.
   claim if succeeds {
     every field in result {
-      is_faithful(scan, field) and field.value.is_read_from(field.as_scanned(scan), this_year)
+      is_in_place(scan, field.element)
+        and field.value.is_read_from(field.as_scanned(scan), this_year)
     }
   }
+
+  // The rest name the harms themselves, so they'd catch a slip that the rules share with the code.
 
   // No part of the scan is lost: each of its fields is shown, or says the same as one that is.
   claim if succeeds {

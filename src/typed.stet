@@ -37,7 +37,6 @@ pub fn read_fields(text: [u8], this_year: Year) -> List<Field> {
   claim if succeeds {
     every field in result {
       is_bracketed(text, field.element)
-        and values.is_true_to_scan(text, field.element, field.value)
         and field.value.is_read_from(field.as_scanned(text), this_year)
     }
   }
@@ -48,7 +47,6 @@ pub fn read_fields(text: [u8], this_year: Year) -> List<Field> {
 
     invariant text.get(at) == '('
     invariant every field in fields { is_bracketed(text, field.element) }
-    invariant every field in fields { values.is_true_to_scan(text, field.element, field.value) }
     invariant every field in fields { field.value.is_read_from(field.as_scanned(text), this_year) }
     invariant if rest succeeds { whole == fields.map(field => field.as_scanned(text)) + rest }
     invariant if rest fails fault { whole fails fault }
@@ -95,7 +93,7 @@ fn read_value(text: [u8], element: Element, this_year: Year) -> Value {
   proved require gs1.allows_size(element.identifier.code, element.end - element.data_start)
   spec fault = element.field_in(text).fault_if_typed(this_year)
   claim if succeeds {
-    fault is none and result == values.read(text, element, this_year)
+    fault is none and result.is_read_from(element.field_in(text), this_year)
   }
 
   claim if fails rejection { fault == rejection.at - element.data_start }

@@ -72,28 +72,6 @@ spec fn is_true_to_weight(code: Int, data: [u8], value: Value) -> Bool {
     and weight.places == code % 10
 }
 
-// Identifiers 00, 01, 02 and 41n give a key, which is kept as scanned and has the right check
-// digit.
-spec fn is_true_to_key(code: Int, data: [u8], value: Value) -> Bool {
-  if code is not (0..=2 | 410..=419) { return true }
-  value is :verbatim(shown) and shown.bytes == data and check_digit.is_valid(data)
-}
-
-// A lot (10) or a serial number (21) is kept exactly as scanned.
-spec fn is_true_to_lot(code: Int, data: [u8], value: Value) -> Bool {
-  code is not (10 | 21) or (value is :verbatim(shown) and shown.bytes == data)
-}
-
-pub spec fn is_true_to_scan(scan: [u8], element: Element, value: Value) -> Bool {
-  if element.end > scan.size { return false }
-
-  code = element.identifier.code
-  data = scan[element.data_start..element.end]
-  is_true_to_weight(code, data, value)
-    and is_true_to_key(code, data, value)
-    and is_true_to_lot(code, data, value)
-}
-
 spec fn is_day(date: Date, written: gs1.Day) -> Bool {
   date.year == written.year and date.month == written.month and date.day == written.day
 }
@@ -130,6 +108,23 @@ pub spec fn Value.is_read_from(self, field: gs1.Field, this_year: Int) -> Bool {
   }
 }
 
+// `is_read_from` goes by the formats in gs1.stet. This names the identifiers that matter most, so
+// it fails even if the same slip is made there and in the table of identifiers.
+pub proof fn main_fields_are_exact(value: Value, field: gs1.Field, this_year: Int) {
+  require value.is_read_from(field, this_year)
+
+  spec is_verbatim = value is :verbatim(shown) and shown.bytes == field.data
+
+  // Every weight's identifier gives a weight, and no other does.
+  claim is_true_to_weight(field.code, field.data, value)
+
+  // A product, container or location number is kept as it is, and has the right check digit.
+  claim if field.code is 0..=2 | 410..=419 { is_verbatim and check_digit.is_valid(field.data) }
+
+  // A lot or a serial number is kept as it is.
+  claim if field.code is 10 | 21 { is_verbatim }
+}
+
 pub proof fn is_shown_as_scanned(value: Value, field: gs1.Field, this_year: Int) {
   require value.is_read_from(field, this_year)
   claim value.spelling() == field.shown(this_year)
@@ -156,7 +151,6 @@ pub inline fn read(scan: [u8], element: Element, this_year: Year) -> Value {
   spec fault = element.field_in(scan).fault(this_year)
   claim if succeeds { fault is none }
   claim if fails rejection { fault == rejection.at - element.data_start }
-  claim if succeeds { is_true_to_scan(scan, element, result) }
   claim if succeeds { result.is_read_from(element.field_in(scan), this_year) }
 
   field = Data {
