@@ -59,16 +59,10 @@ pub fn read_fields(scan: [u8], this_year: Year) -> List<Field> {
 // separator.
 fn first_start(scan: [u8]) -> Size {
   claim if succeeds { result == gs1.first_start(scan) and result <= scan.size }
-  claim if succeeds {
-    result == gs1.past_separator(scan, if scan.get(0) == ']' { 3 } else { 0 })
-  }
 
-  claim if fails rejection {
-    rejection.at == 0
-      and gs1.first_start(scan) == 0
-      and gs1.field_at(scan, 0) is none
-      and not gs1.is_typed(scan)
-  }
+  // It fails just for a prefix that the rules leave in, where they then find no field.
+  claim fails == (scan.get(0) == ']' and gs1.first_start(scan) == 0)
+  claim if fails rejection { rejection.at == 0 and gs1.field_at(scan, 0) is none }
 
   if not scan.starts_with("]") { return skip_separator(scan, 0) }
 

@@ -26,8 +26,9 @@ spec fn adjoins(scan: [u8], end: Int, next: Int) -> Bool {
 // The fields follow one another from the scanner's prefix, if any, to the end of the scan. So none
 // begins inside another, and nothing is skipped.
 spec fn is_covered_by(scan: [u8], fields: [gs1.Field]) -> Bool {
+  prefix_size = if scan.get(0) == ']' { "]C1".size } else { 0 }
   fields.size > 0
-    and adjoins(scan, if scan.get(0) == ']' { 3 } else { 0 }, fields[0].start)
+    and adjoins(scan, prefix_size, fields[0].start)
     and (every i in 1..fields.size { adjoins(scan, fields[i - 1].end(), fields[i].start) })
     and adjoins(scan, fields[fields.size - 1].end(), scan.size)
 }
