@@ -107,10 +107,11 @@ pub fn decode(scan: [u8], this_year: Year) -> List<Field> {
     barcode.read_fields(scan, this_year)
   }
 
-  proof fields_adjoin(scan, gs1.first_start(scan), this_year)
+  proof fields_cover_the_scan(scan, this_year)
   proof values_compare_as_data(scan, this_year, fields)
   proof weights_compare_as_data(scan, this_year, fields)
   proof repeats_follow_the_rules(scan, this_year, fields, fields.size)
+  proof one_answer_is_kept(fields, fields.size)
   shown = without_repeats(fields)
   if is_typed { typed.check_unambiguous(scan, fields) }
   shown
@@ -136,29 +137,6 @@ fn conflict(field: Field, earlier: Field) -> Rejection {
 // GS1 lets a field be repeated with the same value. With another, nobody can tell which is right,
 // and nor can they if a weight's kilograms contradict its pounds.
 fn without_repeats(fields: [Field]) -> List<Field> {
-  claim succeeds == every a in fields {
-    every b in fields {
-      (not are_rivals(a, b) or a.value == b.value) and not contradict(a, b)
-    }
-  }
-
-  claim if succeeds {
-    every field in result { fields.has(field) }
-  }
-
-  claim if succeeds {
-    every i in 0..result.size {
-      every j in 0..i { not are_rivals(result[i], result[j]) }
-    }
-  }
-
-  // No answer is lost.
-  claim if succeeds {
-    every field in fields {
-      any shown in result { are_rivals(shown, field) and shown.value == field.value }
-    }
-  }
-
   spec whole = first_of_each(fields, fields.size)
   claim if succeeds { whole == result }
   claim if fails rejection { whole fails fault and fault.at == rejection.at }

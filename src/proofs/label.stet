@@ -41,7 +41,52 @@ spec fn first_of_each(fields: [Field], count: Int) -> [Field] fails gs1.Fault {
   if any other in earlier { are_rivals(other, last) } { kept } else { kept + [last] }
 }
 
+// What `decode`'s claims about harm need to know of `first_of_each`.
+proof fn one_answer_is_kept(fields: [Field], count: Int) {
+  require 0 <= count <= fields.size
+  decreases count
+
+  spec outcome = first_of_each(fields, count)
+
+  // It passes just the fields that don't conflict, in either order.
+  claim (outcome succeeds) == every i in 0..count {
+    every j in 0..count {
+      (not are_rivals(fields[i], fields[j]) or fields[i].value == fields[j].value)
+        and not contradict(fields[i], fields[j])
+    }
+  }
+
+  // Nothing is made up, so what's known of the fields is known of those that are kept.
+  claim if outcome returns kept {
+    every field in kept { fields[..count].has(field) }
+  }
+
+  // No question is answered twice.
+  claim if outcome returns kept {
+    every i in 0..kept.size {
+      every j in 0..i { not are_rivals(kept[i], kept[j]) }
+    }
+  }
+
+  // No answer is lost.
+  claim if outcome returns kept {
+    every field in fields[..count] {
+      any shown in kept { are_rivals(shown, field) and shown.value == field.value }
+    }
+  }
+
+  rivals_share_a_subject()
+  repeats_contradict_alike()
+  if count > 0 { one_answer_is_kept(fields, count - 1) }
+}
+
 // The rules themselves skip nothing.
+proof fn fields_cover_the_scan(scan: [u8], this_year: Int) {
+  claim if gs1.all_fields(scan, this_year) returns all { is_covered_by(scan, all) }
+
+  fields_adjoin(scan, gs1.first_start(scan), this_year)
+}
+
 proof fn fields_adjoin(scan: [u8], start: Int, this_year: Int) {
   decreases scan.size - start
   claim if gs1.rest_from(scan, start, this_year) returns fields {
