@@ -32,12 +32,12 @@ pub spec fn is_delimited(scan: [u8], element: Element) -> Bool {
 // Returns all of the scan's fields, repeats included, or fails with a Rejection.
 pub fn read_fields(scan: [u8], this_year: Year) -> List<Field> {
   spec whole = gs1.fields_from(scan, gs1.first_start(scan), this_year)
-  claim if succeeds { whole == result.map(field => field.as_scanned(scan)) }
+  claim if succeeds { whole == result.map(field => field.as_written(scan)) }
   claim if fails rejection { whole fails fault and fault.at == rejection.at }
   claim if succeeds {
     every field in result {
       is_delimited(scan, field.element)
-        and field.value.is_read_from(field.as_scanned(scan), this_year)
+        and field.value.is_read_from(field.as_written(scan), this_year)
     }
   }
 
@@ -45,7 +45,7 @@ pub fn read_fields(scan: [u8], this_year: Year) -> List<Field> {
   loop {
     spec rest = gs1.fields_from(scan, at, this_year)
 
-    invariant if rest succeeds { whole == fields.map(field => field.as_scanned(scan)) + rest }
+    invariant if rest succeeds { whole == fields.map(field => field.as_written(scan)) + rest }
     invariant if rest fails fault { whole fails fault }
 
     element = read_element(scan, at)
@@ -75,7 +75,7 @@ fn first_start(scan: [u8]) -> Size {
 pub fn read_element(scan: [u8], start: Size) -> Element {
   require start <= scan.size
   claim if succeeds { result.start == start and is_delimited(scan, result) }
-  claim if succeeds { gs1.field_at(scan, start) == result.field_in(scan) }
+  claim if succeeds { gs1.field_at(scan, start) == result.as_written(scan) }
   claim if fails rejection {
     gs1.field_at(scan, start) is none and rejection.at == gs1.unread_fault(scan, start)
   }

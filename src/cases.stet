@@ -110,7 +110,7 @@ pub fn Case.of(fields: [Field], unit: Unit) -> Case {
   }
 
   product = text_of(fields, :product) else fail Refusal.no_product
-  if find(fields, :sscc) is not none { fail Refusal.shipping_container }
+  if find(fields, :shipping_container) is not none { fail Refusal.shipping_container }
 
   weight =
     net_weight(fields, unit) else net_weight(fields, unit.other()) else fail Refusal.no_net_weight

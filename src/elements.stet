@@ -10,8 +10,8 @@ pub data Element { identifier: Identifier, start: Size, data_start: Size, end: S
 
 pub fn Element.data_in(self, scan: [u8]) -> [u8] { scan[@data_start..@end] }
 
-// The element as GS1's rules see it.
-pub spec fn Element.field_in(self, scan: [u8]) -> gs1.Field {
+// The field as it's written in the scan, typed or not, which is how GS1's rules see it.
+pub spec fn Element.as_written(self, scan: [u8]) -> gs1.Field {
   data = if @end <= scan.size { scan[@data_start..@end] } else { [] }
   gs1.Field { start: @start, code: @identifier.code, data_start: @data_start, data }
 }

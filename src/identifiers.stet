@@ -22,45 +22,45 @@ pub type Content =
   | days  // a date that has its day, or the first and last of a range
 
 // Each kind of field has the identifiers from `first` to `last`. gs1.stet has to say the same.
-pub table Kind    | first: Int | last: Int | length: Length    | content: Content   | title: Str {
-  sscc            | 0          | 0         | :fixed(18)        | :key               | "shipping container"
-  product         | 1          | 1         | :fixed(14)        | :key               | "product"
-  contents        | 2          | 2         | :fixed(14)        | :key               | "contained product"
-  lot             | 10         | 10        | :separated(1, 20) | :text              | "lot"
-  production_date | 11         | 11        | :fixed(6)         | :date              | "production date"
-  due_date        | 12         | 12        | :fixed(6)         | :date              | "payment due date"
-  packing_date    | 13         | 13        | :fixed(6)         | :date              | "packing date"
-  best_before     | 15         | 15        | :fixed(6)         | :date              | "best before"
-  sell_by         | 16         | 16        | :fixed(6)         | :date              | "sell by"
-  use_by          | 17         | 17        | :fixed(6)         | :date              | "use by"
-  variant         | 20         | 20        | :fixed(2)         | :digits            | "product variant"
-  serial          | 21         | 21        | :separated(1, 20) | :text              | "serial number"
-  piece_count     | 30         | 30        | :separated(1, 8)  | :count             | "piece count"
-  contents_count  | 37         | 37        | :separated(1, 8)  | :count             | "contained count"
-  agreed          | 90         | 90        | :separated(1, 30) | :text              | "agreed by partners"
-  internal_use    | 91         | 99        | :separated(1, 90) | :text              | "company internal"
-  additional_id   | 240        | 240       | :separated(1, 30) | :text              | "additional product ID"
-  customer_part   | 241        | 241       | :separated(1, 30) | :text              | "customer part number"
-  source          | 251        | 251       | :separated(1, 30) | :text              | "source animal"
-  order           | 400        | 400       | :separated(1, 30) | :text              | "purchase order"
-  ship_to         | 410        | 410       | :fixed(13)        | :key               | "ship to"
-  supplier        | 412        | 412       | :fixed(13)        | :key               | "purchased from"
-  location        | 414        | 414       | :fixed(13)        | :key               | "location"
-  production_site | 416        | 416       | :fixed(13)        | :key               | "production site"
-  origin          | 422        | 422       | :separated(3, 3)  | :countries         | "country of origin"
-  first_processed | 423        | 423       | :groups(3, 5)     | :countries         | "first processed in"
-  processed       | 424        | 424       | :separated(3, 3)  | :countries         | "processed in"
-  cut_up          | 425        | 425       | :groups(3, 5)     | :countries         | "cut up in"
-  fully_processed | 426        | 426       | :separated(3, 3)  | :countries         | "wholly processed in"
-  net_kilograms   | 3100       | 3105      | :fixed(6)         | :weight(:kilogram) | "net weight"
-  net_pounds      | 3200       | 3205      | :fixed(6)         | :weight(:pound)    | "net weight"
-  gross_kilograms | 3300       | 3305      | :fixed(6)         | :weight(:kilogram) | "gross weight"
-  gross_pounds    | 3400       | 3405      | :fixed(6)         | :weight(:pound)    | "gross weight"
-  meat_cut        | 7002       | 7002      | :separated(1, 30) | :text              | "UNECE meat cut"
-  freeze_date     | 7006       | 7006      | :separated(6, 6)  | :days              | "first freeze date"
-  slaughter_date  | 7007       | 7007      | :groups(6, 2)     | :days              | "slaughter date"
-  slaughterhouse  | 7030       | 7030      | :separated(4, 30) | :plant             | "slaughterhouse"
-  processor       | 7031       | 7039      | :separated(4, 30) | :plant             | "processor"
+pub table Kind       | first: Int | last: Int | length: Length    | content: Content   | title: Str {
+  shipping_container | 0          | 0         | :fixed(18)        | :key               | "shipping container"
+  product            | 1          | 1         | :fixed(14)        | :key               | "product"
+  contents           | 2          | 2         | :fixed(14)        | :key               | "contained product"
+  lot                | 10         | 10        | :separated(1, 20) | :text              | "lot"
+  production_date    | 11         | 11        | :fixed(6)         | :date              | "production date"
+  due_date           | 12         | 12        | :fixed(6)         | :date              | "payment due date"
+  packing_date       | 13         | 13        | :fixed(6)         | :date              | "packing date"
+  best_before        | 15         | 15        | :fixed(6)         | :date              | "best before"
+  sell_by            | 16         | 16        | :fixed(6)         | :date              | "sell by"
+  use_by             | 17         | 17        | :fixed(6)         | :date              | "use by"
+  variant            | 20         | 20        | :fixed(2)         | :digits            | "product variant"
+  serial             | 21         | 21        | :separated(1, 20) | :text              | "serial number"
+  piece_count        | 30         | 30        | :separated(1, 8)  | :count             | "piece count"
+  contents_count     | 37         | 37        | :separated(1, 8)  | :count             | "contained count"
+  agreed             | 90         | 90        | :separated(1, 30) | :text              | "agreed by partners"
+  internal_use       | 91         | 99        | :separated(1, 90) | :text              | "company internal"
+  additional_id      | 240        | 240       | :separated(1, 30) | :text              | "additional product ID"
+  customer_part      | 241        | 241       | :separated(1, 30) | :text              | "customer part number"
+  source             | 251        | 251       | :separated(1, 30) | :text              | "source animal"
+  order              | 400        | 400       | :separated(1, 30) | :text              | "purchase order"
+  ship_to            | 410        | 410       | :fixed(13)        | :key               | "ship to"
+  supplier           | 412        | 412       | :fixed(13)        | :key               | "purchased from"
+  location           | 414        | 414       | :fixed(13)        | :key               | "location"
+  production_site    | 416        | 416       | :fixed(13)        | :key               | "production site"
+  origin             | 422        | 422       | :separated(3, 3)  | :countries         | "country of origin"
+  first_processed    | 423        | 423       | :groups(3, 5)     | :countries         | "first processed in"
+  processed          | 424        | 424       | :separated(3, 3)  | :countries         | "processed in"
+  cut_up             | 425        | 425       | :groups(3, 5)     | :countries         | "cut up in"
+  fully_processed    | 426        | 426       | :separated(3, 3)  | :countries         | "wholly processed in"
+  net_kilograms      | 3100       | 3105      | :fixed(6)         | :weight(:kilogram) | "net weight"
+  net_pounds         | 3200       | 3205      | :fixed(6)         | :weight(:pound)    | "net weight"
+  gross_kilograms    | 3300       | 3305      | :fixed(6)         | :weight(:kilogram) | "gross weight"
+  gross_pounds       | 3400       | 3405      | :fixed(6)         | :weight(:pound)    | "gross weight"
+  meat_cut           | 7002       | 7002      | :separated(1, 30) | :text              | "UNECE meat cut"
+  freeze_date        | 7006       | 7006      | :separated(6, 6)  | :days              | "first freeze date"
+  slaughter_date     | 7007       | 7007      | :groups(6, 2)     | :days              | "slaughter date"
+  slaughterhouse     | 7030       | 7030      | :separated(4, 30) | :plant             | "slaughterhouse"
+  processor          | 7031       | 7039      | :separated(4, 30) | :plant             | "processor"
 }
 
 pub data Identifier { code: Int, kind: Kind } where kind.first <= code <= kind.last

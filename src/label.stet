@@ -49,14 +49,14 @@ pub fn decode(scan: [u8], this_year: Year) -> List<Field> {
   // It accepts just the scans that the rules do, with the same fields, and rejects the others at
   // the same position.
   spec ruled = gs1.decode(scan, this_year)
-  claim if succeeds { ruled == result.map(field => field.as_scanned(scan)) }
+  claim if succeeds { ruled == result.map(field => field.as_written(scan)) }
   claim if fails rejection { ruled fails fault and fault.at == rejection.at }
 
   // Each field is where the scan puts it, and has the value that its data gives.
   claim if succeeds {
     every field in result {
       is_in_place(scan, field.element)
-        and field.value.is_read_from(field.as_scanned(scan), this_year)
+        and field.value.is_read_from(field.as_written(scan), this_year)
     }
   }
 
@@ -67,7 +67,7 @@ pub fn decode(scan: [u8], this_year: Year) -> List<Field> {
     gs1.all_fields(scan, this_year) returns all
       and is_covered_by(scan, all)
       and every field in all {
-        any shown in result { gs1.agree(shown.as_scanned(scan), field) }
+        any shown in result { gs1.agree(shown.as_written(scan), field) }
       }
   }
 
@@ -96,7 +96,7 @@ pub fn decode(scan: [u8], this_year: Year) -> List<Field> {
   // No typed value holds a round bracket, so a mistyped identifier can't hide in one.
   claim if succeeds and gs1.is_typed(scan) {
     every field in result {
-      every byte in field.as_scanned(scan).data { byte is not ('(' | ')') }
+      every byte in field.as_written(scan).data { byte is not ('(' | ')') }
     }
   }
 

@@ -34,15 +34,15 @@ spec fn lines_of(fields: [Field]) -> [u8] {
 }
 
 proof fn lines_show_the_fields(scan: [u8], this_year: Int, fields: [Field]) {
-  require every field in fields { field.value.is_read_from(field.as_scanned(scan), this_year) }
+  require every field in fields { field.value.is_read_from(field.as_written(scan), this_year) }
   decreases fields.size
   claim lines_of(fields) == fields
-    .map(field => field.as_scanned(scan))
+    .map(field => field.as_written(scan))
     .flat_map(field => line(field.code, field.shown(this_year)))
 
   if fields.last() is some(last) {
     lines_show_the_fields(scan, this_year, fields[..fields.size - 1])
-    values.is_shown_as_scanned(last.value, last.as_scanned(scan), this_year)
+    values.is_shown_as_written(last.value, last.as_written(scan), this_year)
   }
 }
 

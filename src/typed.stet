@@ -32,12 +32,12 @@ pub spec fn is_bracketed(text: [u8], element: Element) -> Bool {
 pub fn read_fields(text: [u8], this_year: Year) -> List<Field> {
   require is_typed(text)
   spec whole = gs1.typed_fields_from(text, 0, this_year)
-  claim if succeeds { whole == result.map(field => field.as_scanned(text)) }
+  claim if succeeds { whole == result.map(field => field.as_written(text)) }
   claim if fails rejection { whole fails fault and fault.at == rejection.at }
   claim if succeeds {
     every field in result {
       is_bracketed(text, field.element)
-        and field.value.is_read_from(field.as_scanned(text), this_year)
+        and field.value.is_read_from(field.as_written(text), this_year)
     }
   }
 
@@ -47,8 +47,8 @@ pub fn read_fields(text: [u8], this_year: Year) -> List<Field> {
 
     invariant text.get(at) == '('
     invariant every field in fields { is_bracketed(text, field.element) }
-    invariant every field in fields { field.value.is_read_from(field.as_scanned(text), this_year) }
-    invariant if rest succeeds { whole == fields.map(field => field.as_scanned(text)) + rest }
+    invariant every field in fields { field.value.is_read_from(field.as_written(text), this_year) }
+    invariant if rest succeeds { whole == fields.map(field => field.as_written(text)) + rest }
     invariant if rest fails fault { whole fails fault }
 
     element = read_element(text, at)
@@ -66,7 +66,7 @@ fn read_element(text: [u8], start: Size) -> Element {
     text.get(gs1.past_spaces(text, result.end)) is none | some('(')
   }
 
-  claim if succeeds { gs1.typed_field_at(text, start) == result.field_in(text) }
+  claim if succeeds { gs1.typed_field_at(text, start) == result.as_written(text) }
   claim if fails rejection {
     gs1.typed_field_at(text, start) is none and rejection.at == gs1.typed_fault(text, start)
   }
@@ -91,9 +91,9 @@ fn read_element(text: [u8], start: Size) -> Element {
 fn read_value(text: [u8], element: Element, this_year: Year) -> Value {
   require element.end <= text.size
   proved require gs1.allows_size(element.identifier.code, element.end - element.data_start)
-  spec fault = element.field_in(text).fault_if_typed(this_year)
+  spec fault = element.as_written(text).fault_if_typed(this_year)
   claim if succeeds {
-    fault is none and result.is_read_from(element.field_in(text), this_year)
+    fault is none and result.is_read_from(element.as_written(text), this_year)
   }
 
   claim if fails rejection { fault == rejection.at - element.data_start }
@@ -152,14 +152,14 @@ fn read_identifier(text: [u8], start: Size) -> (Identifier, Size) {
 // Rejects text that two different labels could have, since either guess may be wrong.
 pub fn check_unambiguous(scan: [u8], fields: [Field]) {
   proved require every field in fields { field.element.end <= scan.size }
-  spec scanned = fields.map(field => field.as_scanned(scan))
-  claim succeeds == (gs1.first_ambiguous(scanned) is none)
+  spec written = fields.map(field => field.as_written(scan))
+  claim succeeds == (gs1.first_ambiguous(written) is none)
   claim if fails rejection {
-    gs1.first_ambiguous(scanned) is some(index) and rejection.at == scanned[index].start
+    gs1.first_ambiguous(written) is some(index) and rejection.at == written[index].start
   }
 
   for index in 1..fields.size {
-    invariant every done in 0..index { not gs1.is_ambiguous_at(scanned, done) }
+    invariant every done in 0..index { not gs1.is_ambiguous_at(written, done) }
 
     (earlier, next) = (fields[index - 1].element, fields[index].element)
     if is_ambiguous(scan, earlier, next) {
@@ -172,7 +172,7 @@ pub fn check_unambiguous(scan: [u8], fields: [Field]) {
 // the lot A(21)7 is printed. A barcode's text may hold brackets, and any valid field's characters.
 fn is_ambiguous(text: [u8], earlier: Element, next: Element) -> Bool {
   require earlier.end <= text.size, next.end <= text.size
-  claim result == gs1.is_ambiguous(earlier.field_in(text), next.field_in(text))
+  claim result == gs1.is_ambiguous(earlier.as_written(text), next.as_written(text))
 
   longest = earlier.identifier.longest_text() else return false
   next.start == earlier.end

@@ -21,8 +21,7 @@ pub type Value =
 // One field of a scan: where it is, and what it says.
 pub data Field { element: Element, value: Value }
 
-// The field as GS1's rules see it.
-pub spec fn Field.as_scanned(self, scan: [u8]) -> gs1.Field { @element.field_in(scan) }
+pub spec fn Field.as_written(self, scan: [u8]) -> gs1.Field { @element.as_written(scan) }
 
 pub fn Field.subject(self) -> Int { @element.identifier.subject() }
 
@@ -125,7 +124,7 @@ pub proof fn main_fields_are_exact(value: Value, field: gs1.Field, this_year: In
   claim if field.code is 10 | 21 { is_verbatim }
 }
 
-pub proof fn is_shown_as_scanned(value: Value, field: gs1.Field, this_year: Int) {
+pub proof fn is_shown_as_written(value: Value, field: gs1.Field, this_year: Int) {
   require value.is_read_from(field, this_year)
   claim value.spelling() == field.shown(this_year)
 }
@@ -148,29 +147,29 @@ pub proof fn equal_if_they_agree(
 pub inline fn read(scan: [u8], element: Element, this_year: Year) -> Value {
   require element.end <= scan.size
   proved require gs1.allows_size(element.identifier.code, element.end - element.data_start)
-  spec fault = element.field_in(scan).fault(this_year)
+  spec fault = element.as_written(scan).fault(this_year)
   claim if succeeds { fault is none }
   claim if fails rejection { fault == rejection.at - element.data_start }
-  claim if succeeds { result.is_read_from(element.field_in(scan), this_year) }
+  claim if succeeds { result.is_read_from(element.as_written(scan), this_year) }
 
-  field = Data {
+  data = Data {
     identifier: element.identifier,
     bytes: element.data_in(scan),
     at: element.data_start,
   }
 
   match element.identifier.kind.content {
-    :text => :verbatim(field.text())
-    :digits => :verbatim(field.digits())
-    :count => :count(field.number())
-    :key => :verbatim(field.key())
-    :countries => :countries(field.countries())
-    :plant => :plant(field.part(0, 3).digits(), field.part(3, field.bytes.size).text())
+    :text => :verbatim(data.text())
+    :digits => :verbatim(data.digits())
+    :count => :count(data.number())
+    :key => :verbatim(data.key())
+    :countries => :countries(data.countries())
+    :plant => :plant(data.part(0, 3).digits(), data.part(3, data.bytes.size).text())
     :weight(unit) => {
-      :weight(Weight { digits: field.number(), places: element.identifier.code % 10, unit })
+      :weight(Weight { digits: data.number(), places: element.identifier.code % 10, unit })
     }
-    :date => field.day_or_month(this_year)
-    :days => field.day_or_range(this_year)
+    :date => data.day_or_month(this_year)
+    :days => data.day_or_range(this_year)
   }
 }
 

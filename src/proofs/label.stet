@@ -106,36 +106,36 @@ proof fn fields_adjoin(scan: [u8], start: Int, this_year: Int) {
 }
 
 proof fn values_compare_as_data(scan: [u8], this_year: Int, fields: [Field]) {
-  require every field in fields { field.value.is_read_from(field.as_scanned(scan), this_year) }
+  require every field in fields { field.value.is_read_from(field.as_written(scan), this_year) }
   claim every a in fields {
     every b in fields {
       if are_rivals(a, b) {
-        (a.value == b.value) == gs1.agree(a.as_scanned(scan), b.as_scanned(scan))
+        (a.value == b.value) == gs1.agree(a.as_written(scan), b.as_written(scan))
       }
     }
   } by {
-    values.equal_if_they_agree(a.value, b.value, a.as_scanned(scan), b.as_scanned(scan), this_year)
+    values.equal_if_they_agree(a.value, b.value, a.as_written(scan), b.as_written(scan), this_year)
   }
 }
 
 proof fn weights_compare_as_data(scan: [u8], this_year: Int, fields: [Field]) {
-  require every field in fields { field.value.is_read_from(field.as_scanned(scan), this_year) }
+  require every field in fields { field.value.is_read_from(field.as_written(scan), this_year) }
   claim every a in fields {
     every b in fields {
-      contradict(a, b) == gs1.contradict(a.as_scanned(scan), b.as_scanned(scan))
+      contradict(a, b) == gs1.contradict(a.as_written(scan), b.as_written(scan))
     }
   }
 }
 
 proof fn repeats_follow_the_rules(scan: [u8], this_year: Int, fields: [Field], count: Int) {
   require 0 <= count <= fields.size
-  require every field in fields { field.value.is_read_from(field.as_scanned(scan), this_year) }
+  require every field in fields { field.value.is_read_from(field.as_written(scan), this_year) }
   decreases count
 
-  spec scanned = fields.map(field => field.as_scanned(scan))
+  spec scanned = fields.map(field => field.as_written(scan))
   spec ruled = gs1.without_repeats(scanned, count)
   claim if first_of_each(fields, count) returns kept {
-    ruled == kept.map(field => field.as_scanned(scan))
+    ruled == kept.map(field => field.as_written(scan))
   }
 
   claim if first_of_each(fields, count) fails fault { ruled fails fault }
