@@ -46,19 +46,33 @@ pub data Case {
   fingerprint: Text,
 }
 
+// The identifiers that the claims name. They don't come from the table in identifiers.stet, so that
+// a slip there fails a proof.
+const shipping_container_code = 0
+const product_code = 1
+const lot_code = 10
+const serial_code = 21
+const deadline_codes: [Int; 3] = [15, 16, 17]  // best before, sell by and use by
+const net_kilogram_codes = (3100, 3105)        // the first and the last
+const net_pound_codes = (3200, 3205)
+
 // The value of the field whose identifier is from `first` to `last`.
 spec fn value_in(fields: [Field], first: Int, last: Int) -> Value? {
   at = try fields.find_where(field => first <= field.element.identifier.code <= last)
   fields[at].value
 }
 
-spec fn weight_in(fields: [Field], first: Int, last: Int) -> Weight? {
+spec fn value_of(fields: [Field], code: Int) -> Value? { value_in(fields, code, code) }
+
+spec fn weight_in(fields: [Field], codes: (Int, Int)) -> Weight? {
+  (first, last) = codes
   if value_in(fields, first, last) is some(:weight(weight)) { weight } else { none }
 }
 
 // The net weight in the invoice's unit if the label gives that, and otherwise in the other unit.
 spec fn weight_to_count(fields: [Field], unit: Unit) -> Weight? {
-  (kilograms, pounds) = (weight_in(fields, 3100, 3105), weight_in(fields, 3200, 3205))
+  kilograms = weight_in(fields, net_kilogram_codes)
+  pounds = weight_in(fields, net_pound_codes)
   if unit is :pound { pounds else kilograms } else { kilograms else pounds }
 }
 
@@ -82,9 +96,9 @@ spec fn is_deadline_of(found: Deadline?, given: Value?) -> Bool {
 // weight.
 pub fn Case.of(fields: [Field], unit: Unit) -> Case {
   spec due = weight_to_count(fields, unit)
-  claim match (value_in(fields, 1, 1), due) {
+  claim match (value_of(fields, product_code), due) {
     (none, _) => fails :no_product
-    _ if value_in(fields, 0, 0) is not none => fails :shipping_container
+    _ if value_of(fields, shipping_container_code) is not none => fails :shipping_container
     (_, none) => fails :no_net_weight
     (_, some(net)) => if net.digits == 0 {
       fails :zero_weight
@@ -94,12 +108,12 @@ pub fn Case.of(fields: [Field], unit: Unit) -> Case {
   }
 
   claim if succeeds {
-    is_text_of(result.product, value_in(fields, 1, 1))
-      and is_text_of(result.lot, value_in(fields, 10, 10))
-      and is_text_of(result.serial, value_in(fields, 21, 21))
-      and is_deadline_of(result.deadlines[0], value_in(fields, 15, 15))
-      and is_deadline_of(result.deadlines[1], value_in(fields, 16, 16))
-      and is_deadline_of(result.deadlines[2], value_in(fields, 17, 17))
+    is_text_of(result.product, value_of(fields, product_code))
+      and is_text_of(result.lot, value_of(fields, lot_code))
+      and is_text_of(result.serial, value_of(fields, serial_code))
+      and every index in 0..3 {
+        is_deadline_of(result.deadlines[index], value_of(fields, deadline_codes[index]))
+      }
   }
 
   // Nobody pays for packaging, or for a weight that isn't on the label.
@@ -141,7 +155,7 @@ fn net_weight(fields: [Field], unit: Unit) -> Weight? {
 
 fn deadlines_of(fields: [Field]) -> [Deadline?; 3] {
   claim every index in 0..3 {
-    is_deadline_of(result[index], value_in(fields, 15 + index, 15 + index))
+    is_deadline_of(result[index], value_of(fields, deadline_codes[index]))
   }
 
   var deadlines: [Deadline?; 3] = [none; 3]

@@ -46,8 +46,8 @@ fn Label.scan(self, is_pallet: Bool, is_reversed: Bool) -> Text {
   if is_pallet { fields.push("00376104250021234569") }
   if @lot is some(lot) { fields.push("10{lot.text}") }
   if @serial is some(serial) { fields.push("21{serial.text}") }
-  for index in 0..3 {
-    if @dates[index] is some(date) { fields.push("{15 + index}{date.digits}") }
+  for index, code in ["15", "16", "17"] {  // best before, sell by and use by
+    if @dates[index] is some(date) { fields.push("{code}{date.digits}") }
   }
 
   if is_reversed { fields.reverse() }
