@@ -41,7 +41,8 @@ spec fn say_the_same(a: [Field], b: [Field]) -> Bool {
   a.size == b.size and every i in 0..a.size { a[i].code == b[i].code and a[i].data == b[i].data }
 }
 
-// `label` is the barcode's fields, at their places in the text. Its lots may hold any brackets.
+// `label` is the barcode's fields, at their places in the text. A lot may hold brackets, and then
+// the text isn't accepted.
 pub proof fn shows_what_its_barcode_would(
   text: [u8],
   label: [Field],
