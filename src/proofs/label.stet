@@ -75,8 +75,6 @@ proof fn one_answer_is_kept(fields: [Field], count: Int) {
     }
   }
 
-  rivals_share_a_subject()
-  repeats_contradict_alike()
   if count > 0 { one_answer_is_kept(fields, count - 1) }
 }
 
