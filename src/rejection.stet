@@ -51,7 +51,11 @@ fn Problem.message(self) -> Text {
   }
 }
 
-fn name(identifier: Identifier) -> Text { "{identifier.text()} {identifier.kind.title}" }
+fn name(identifier: Identifier) -> Text {
+  var text = identifier.text()
+  text.add(" {identifier.kind.title}")
+  text
+}
 
 fn characters(count: Int) -> Text { count.with_noun("character", "characters") }
 
