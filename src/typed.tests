@@ -105,7 +105,7 @@ test "typed text that could be one lot or two fields is rejected" {
   expect decoded("(10)A(10)A") == "position 6: (10) could be part of (10) lot: {advice}"
 }
 
-test "typed text needs no space where it can only be read one way" {
+test "typed text needs no space where it isn't ambiguous" {
   expect decoded(each("(10)A (21)7", "(10)A(21) 7")) == "(10)A (21)7"
   expect decoded("(30)12(422)036(7007)270104(21)7") == "(30)12 (422)036 (7007)2027-01-04 (21)7"
 
@@ -114,7 +114,7 @@ test "typed text needs no space where it can only be read one way" {
   expect decoded("(10)ABCDEFGHIJKLMNO(21)77") == "(10)ABCDEFGHIJKLMNO (21)77"
 }
 
-test "a fault or a conflict in typed text is reported before a second reading" {
+test "a fault or a conflict in typed text is reported before an ambiguous field" {
   expect decoded("(10)A(17)270230") == "position 10: (17) use by 270230 isn't a date (YYMMDD)"
   expect decoded("(10)A(05)1") == "position 6: unknown identifier (05)"
   expect decoded("(10)A(217") == "position 6: the identifier has no closing bracket"

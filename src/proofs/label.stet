@@ -130,8 +130,8 @@ proof fn repeats_follow_the_rules(scan: [u8], this_year: Int, fields: [Field], c
   require every field in fields { field.value.is_read_from(field.as_written(scan), this_year) }
   decreases count
 
-  spec scanned = fields.map(field => field.as_written(scan))
-  spec ruled = gs1.without_repeats(scanned, count)
+  spec written = fields.map(field => field.as_written(scan))
+  spec ruled = gs1.without_repeats(written, count)
   claim if first_of_each(fields, count) returns kept {
     ruled == kept.map(field => field.as_written(scan))
   }

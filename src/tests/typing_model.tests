@@ -35,7 +35,7 @@ fn expect_types_back(samples: [(Sample, Spacing)]) {
   }
 }
 
-test "a typed label gets its barcode's report, unless it can be read in two ways" (
+test "a typed label gets its barcode's report, unless it's ambiguous" (
   first: (Sample, Spacing),
   more: List<(Sample, Spacing)>,
 ) {
